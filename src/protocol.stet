@@ -1,0 +1,32 @@
+// Parses a line into a request. README.md lists the commands.
+import ./melody { Melody, Name, Note, Notes, Pitch, Ticks }
+import ./rejection { Rejection }
+
+pub type Request = | load(Melody)
+
+pub fn parse(line: [u8]) -> Request {
+  text = line.utf8() else fail Rejection.unknown_command
+  words = text.words().list()
+  match words[..] {
+    ["LOAD", name, ..] => :load(Melody { name: parse_name(name), notes: parse_notes(words[2..]) })
+    [word, ..] if is_command(word) => fail Rejection.bad_arguments
+    else => fail Rejection.unknown_command
+  }
+}
+
+fn is_command(word: Str) -> Bool { word is "LOAD" }
+
+fn parse_name(word: Str) -> Name { Name.of(word) else fail Rejection.bad_name }
+
+fn parse_notes(words: [Str]) -> Notes {
+  Notes.of(words.map(word => parse_note(word) else fail Rejection.bad_note))
+    else fail Rejection.bad_melody
+}
+
+fn parse_note(word: Str) -> Note? {
+  (pitch, ticks) = word.cut(':')
+  Note {
+    pitch: try Pitch.of(try pitch.parse_digits(10)),
+    ticks: try Ticks.of(try (try ticks).parse_digits(10)),
+  }
+}

@@ -1,0 +1,17 @@
+fn rejection(line: Str) -> Rejection? {
+  _ = parse(line) catch reason { return reason }
+  none
+}
+
+test "a melody is checked as it's read" {
+  expect rejection("LOAD") == :bad_arguments
+  expect rejection("LOAD é 60:1") == :bad_name
+  expect rejection("LOAD {"a".repeat(129)} 60:1") == :bad_name
+  expect rejection("LOAD a") == :bad_melody
+  expect rejection("LOAD a{" 60:1".repeat(10_001)}") == :bad_melody
+  expect rejection("LOAD a{" 60:1".repeat(10_000)}") is none
+
+  for note in ["60", "60:", ":1", "128:1", "-1:1", "60:0", "60:1000001", "60:1.5", "60:1:1"] {
+    expect rejection("LOAD a {note}") == :bad_note
+  }
+}
