@@ -1,0 +1,97 @@
+// A query, and the form of it that a search uses, from which its key and tempo are gone.
+part proofs/pattern
+
+import ./melody { max_ticks, Note, Ticks }
+
+pub const max_phrase_notes = 64
+pub const max_tolerance = 8
+
+pub type Mode = interval | contour | rhythm
+pub type Phrase = List<Note> where 2 <= it.size <= max_phrase_notes
+pub type Tolerance = Int where 0 <= it <= max_tolerance  // How many notes may be altered.
+
+// Two notes have to be left unaltered, since a single note has no shape and would match anything.
+pub data Query { mode: Mode, tolerance: Tolerance, phrase: Phrase }
+  where tolerance <= phrase.size - 2
+
+// Two different ratios of durations are at least 1 / ratio_scale apart. So when they're multiplied
+// by this and rounded down, they're still different.
+const ratio_scale = max_ticks * max_ticks
+
+// Returns the step from one note to a later one, as a number that has only what the mode compares.
+pub fn motion(mode: Mode, from: Note, to: Note) -> Int {
+  match mode {
+    :interval => to.pitch - from.pitch
+    :contour => (to.pitch - from.pitch).sign()
+    :rhythm => to.ticks * ratio_scale / from.ticks
+  }
+}
+
+// `motions[a][b]` is the motion from the phrase's note a to its note b. A search is given only a
+// Pattern, so it can't depend on anything else about the query.
+pub type Pattern {
+  pub readonly mode: Mode,
+  pub readonly tolerance: Tolerance,
+  pub readonly motions: List<List<Int>>,
+}
+  claim @tolerance + 2 <= @motions.size <= max_phrase_notes
+  claim every row in @motions { row.size == @motions.size }
+
+pub fn Pattern.new(query: Query) -> Pattern {
+  claim result.mode == query.mode and result.tolerance == query.tolerance
+  claim result.size() == query.phrase.size
+  claim every a in 0..query.phrase.size {
+    every b in 0..query.phrase.size {
+      result.motions[a][b] == motion(query.mode, query.phrase[a], query.phrase[b])
+    }
+  }
+
+  Query { mode, tolerance, phrase } = query
+  motions = phrase.map(from => phrase.map(to => motion(mode, from, to)))
+  Pattern { mode, tolerance, motions }
+}
+
+// Returns the number of notes in the phrase.
+pub fn Pattern.size(self) -> Size { @motions.size }
+
+// ## What's proved
+
+// Two motions are equal exactly when a musician would say so.
+pub proof fn motions_are_exact(a: Note, b: Note, c: Note, d: Note) {
+  claim (motion(:interval, a, b) == motion(:interval, c, d))
+    == (c.pitch - a.pitch == d.pitch - b.pitch)
+  claim (motion(:contour, a, b) == motion(:contour, c, d))
+    == ((a.pitch < b.pitch) == (c.pitch < d.pitch) and (a.pitch > b.pitch) == (c.pitch > d.pitch))
+  claim (motion(:rhythm, a, b) == motion(:rhythm, c, d)) == (b.ticks * c.ticks == d.ticks * a.ticks)
+
+  ratios_keep_their_order(b.ticks, a.ticks, d.ticks, c.ticks)
+  ratios_keep_their_order(d.ticks, c.ticks, b.ticks, a.ticks)
+}
+
+// Whether `other` is `note` raised by `shift` semitones, with its duration scaled by `up / down`.
+pub spec fn is_restated(note: Note, other: Note, shift: Int, up: Int, down: Int) -> Bool {
+  up > 0
+    and down > 0
+    and other.pitch == note.pitch + shift
+    and other.ticks * down == note.ticks * up
+}
+
+// Transposing a query or scaling its durations, or both, gives the very same Pattern.
+pub proof fn key_and_tempo_are_ignored(query: Query, other: Query, shift: Int, up: Int, down: Int) {
+  require other.mode == query.mode and other.tolerance == query.tolerance
+  require other.phrase.size == query.phrase.size
+  require every i, note in query.phrase { is_restated(note, other.phrase[i], shift, up, down) }
+
+  claim identical(Pattern(other), Pattern(query))
+
+  spec (mode, notes, others) = (query.mode, query.phrase, other.phrase)
+  prove every a in 0..notes.size {
+    every b in 0..notes.size {
+      motion(mode, others[a], others[b]) == motion(mode, notes[a], notes[b])
+    }
+  } by {
+    restating_keeps_motion(mode, notes[a], notes[b], others[a], others[b], shift, up, down)
+  }
+
+  prove every a in 0..notes.size { Pattern(other).motions[a] == Pattern(query).motions[a] }
+}

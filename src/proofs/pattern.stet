@@ -1,0 +1,43 @@
+// The arithmetic behind pattern.stet's claims.
+part of pattern
+
+// Compares the ratios p / q and r / s.
+proof fn ratios_keep_their_order(p: Ticks, q: Ticks, r: Ticks, s: Ticks) {
+  claim if p * s <= r * q { p * ratio_scale / q <= r * ratio_scale / s }
+  claim if p * s < r * q { p * ratio_scale / q < r * ratio_scale / s }
+
+  spec rounded = p * ratio_scale / q
+  prove rounded * q <= p * ratio_scale
+  prove rounded * q * s <= p * s * ratio_scale
+  prove q * s <= ratio_scale
+  if p * s <= r * q {
+    prove rounded * s * q <= r * ratio_scale * q
+    prove rounded * s <= r * ratio_scale
+  }
+
+  if p * s < r * q {
+    prove (rounded + 1) * s * q <= r * ratio_scale * q
+    prove (rounded + 1) * s <= r * ratio_scale
+  }
+}
+
+proof fn restating_keeps_motion(
+  mode: Mode,
+  a: Note,
+  b: Note,
+  c: Note,
+  d: Note,
+  shift: Int,
+  up: Int,
+  down: Int,
+) {
+  require is_restated(a, c, shift, up, down), is_restated(b, d, shift, up, down)
+
+  claim motion(mode, c, d) == motion(mode, a, b)
+
+  prove b.ticks * c.ticks * down == b.ticks * a.ticks * up
+  prove d.ticks * a.ticks * down == b.ticks * a.ticks * up
+  prove b.ticks * c.ticks == d.ticks * a.ticks
+
+  motions_are_exact(a, b, c, d)
+}
