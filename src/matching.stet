@@ -3,6 +3,8 @@
 // A match pairs some of the phrase's notes with some of the melody's, in order. These are the kept
 // notes, and from each to the next, the phrase and the melody have to make the same motion. The
 // rest are altered. Since a motion reaches over the altered notes, one wrong note counts just once.
+part proofs/matching
+
 import ./melody { Note }
 import ./pattern { motion, Pattern }
 
@@ -48,6 +50,17 @@ pub spec fn altered_count(size: Int, kept: [Pair]) -> Int {
   if kept.size == 0 { size } else { kept[0].phrase + altered_after_first(size, kept) }
 }
 
+// Whether every way of matching the phrase to the melody alters at least `count` notes.
+pub spec fn needs_at_least(pattern: Pattern, notes: [Note], count: Int) -> Bool {
+  every kept: List<Pair> {
+    if is_match(pattern, notes, kept) { altered_count(pattern.motions.size, kept) >= count }
+  }
+}
+
+pub spec fn lacks_phrase(pattern: Pattern, notes: [Note]) -> Bool {
+  needs_at_least(pattern, notes, pattern.tolerance + 1)
+}
+
 // ## The search
 
 // The cheapest known way to reach a kept pair. `cost` is the number of notes altered before it, and
@@ -60,22 +73,37 @@ type Grid = List<List<Cell>>
 // Returns the kept pairs of the match that alters the fewest notes, or none if that's over the
 // tolerance. Of equally close ones, it's the one whose last kept note comes first in the melody.
 pub fn closest_match(pattern: Pattern, notes: [Note]) -> List<Pair>? {
-  tested claim if result is some(kept) {
-    is_match(pattern, notes, kept) and altered_count(pattern.size(), kept) <= pattern.tolerance
+  claim if result is none { lacks_phrase(pattern, notes) }
+  claim if result is some(kept) {
+    is_match(pattern, notes, kept)
+      and altered_count(pattern.size(), kept) <= pattern.tolerance
+      and needs_at_least(pattern, notes, altered_count(pattern.size(), kept))
   }
 
   grid = fill_grid(pattern, notes)
-  trace_back(grid, try best_ending(pattern, notes, grid))
+  (last, total) = best_ending(pattern, notes, grid)
+  proof no_match_beats_the_endings(pattern, notes, grid, total)
+  trace_back(pattern, notes, grid, try last)
 }
 
 // Only the cells within the tolerance are extended, and in most melodies those soon run out.
 fn fill_grid(pattern: Pattern, notes: [Note]) -> Grid {
+  claim is_sound(pattern, notes, result)
+    and is_extended_before(pattern, notes, result, pattern.size(), 0)
+
   // Any pair can be the first that's kept, if the phrase's earlier notes are all altered.
   var grid = List.filled_by(pattern.size(), row => List.filled(notes.size, Cell { cost: u8(row) }))
   for row in 0..pattern.size() {
+    invariant is_sound(pattern, notes, grid) and is_extended_before(pattern, notes, grid, row, 0)
+
     for column in 0..notes.size {
+      invariant is_sound(pattern, notes, grid)
+        and is_extended_before(pattern, notes, grid, row, column)
+
       if grid[row][column].cost <= pattern.tolerance {
+        spec before = grid
         extend(pattern, notes, edit grid, Pair { phrase: row, melody: column })
+        proof earlier_cells_stay_extended(pattern, notes, before, grid, row, column)
       }
     }
   }
@@ -85,11 +113,25 @@ fn fill_grid(pattern: Pattern, notes: [Note]) -> Grid {
 
 // Offers `from` as the previous kept pair to each pair that could follow it within the tolerance.
 fn extend(pattern: Pattern, notes: [Note], edit grid: Grid, from: Pair) {
+  proved require is_sound(pattern, notes, grid) and is_inside(pattern, notes, from)
+  proved require cost_at(grid, from) <= pattern.tolerance
+  claim is_sound(pattern, notes, grid)
+    and only_improves_below(pattern, notes, old grid, grid, from.phrase)
+  claim is_extended(pattern, notes, grid, from, notes.size, 0)
+
   cost = Int(grid[from.phrase][from.melody].cost)
   reach = pattern.tolerance - cost + 1
   for column in from.melody + 1..min(from.melody + reach + 1, notes.size) {
+    invariant is_sound(pattern, notes, grid)
+      and only_improves_below(pattern, notes, old grid, grid, from.phrase)
+    invariant is_extended(pattern, notes, grid, from, column, 0)
+
     heard = motion(pattern.mode, notes[from.melody], notes[column])
     for row in from.phrase + 1..min(from.phrase + reach + 1, pattern.size()) {
+      invariant is_sound(pattern, notes, grid)
+        and only_improves_below(pattern, notes, old grid, grid, from.phrase)
+      invariant is_extended(pattern, notes, grid, from, column, row)
+
       (phrase_back, melody_back) = (row - from.phrase, column - from.melody)
       offer = cost + max(phrase_back, melody_back) - 1
       if heard == pattern.motions[from.phrase][row] and offer < grid[row][column].cost {
@@ -103,13 +145,27 @@ fn extend(pattern: Pattern, notes: [Note], edit grid: Grid, from: Pair) {
   }
 }
 
-// Returns the last kept pair of the closest match.
-fn best_ending(pattern: Pattern, notes: [Note], grid: Grid) -> Pair? {
+// Returns the last kept pair of the closest match and the number of notes that it alters, or else
+// none and one more than the tolerance.
+fn best_ending(pattern: Pattern, notes: [Note], grid: Grid) -> (Pair?, Int) {
+  proved require has_shape(pattern, notes, grid)
+  claim result.1 <= pattern.tolerance + 1
+    and endings_cost_at_least(pattern, grid, notes.size, result.1)
+  claim is_ending(pattern, notes, grid, result.0, result.1)
+
   var best: Pair? = none, best_total = pattern.tolerance + 1
   for column in 0..notes.size {
-    for unused in 0..pattern.tolerance + 1 {
-      row = pattern.size() - 1 - unused
-      total = grid[row][column].cost + unused
+    invariant best_total <= pattern.tolerance + 1
+      and is_ending(pattern, notes, grid, best, best_total)
+    invariant endings_cost_at_least(pattern, grid, column, best_total)
+
+    for row in pattern.size() - 1 - pattern.tolerance..pattern.size() {
+      invariant best_total <= pattern.tolerance + 1
+        and is_ending(pattern, notes, grid, best, best_total)
+      invariant endings_cost_at_least(pattern, grid, column, best_total)
+      invariant every earlier in 0..row { total_at(pattern, grid, earlier, column) >= best_total }
+
+      total = grid[row][column].cost + (pattern.size() - 1 - row)
       if total < best_total {
         best = Pair { phrase: row, melody: column }
         best_total = total
@@ -117,18 +173,30 @@ fn best_ending(pattern: Pattern, notes: [Note], grid: Grid) -> Pair? {
     }
   }
 
-  best
+  (best, best_total)
 }
 
-fn trace_back(grid: Grid, last: Pair) -> List<Pair> {
+fn trace_back(pattern: Pattern, notes: [Note], grid: Grid, last: Pair) -> List<Pair> {
+  proved require is_sound(pattern, notes, grid) and is_inside(pattern, notes, last)
+  claim is_match(pattern, notes, result)
+  claim altered_count(pattern.size(), result) <= total_at(pattern, grid, last.phrase, last.melody)
+
   var kept: List<Pair> = [last]
   loop {
+    invariant is_match(pattern, notes, kept)
+    invariant cost_at(grid, kept[0]) + altered_after_first(pattern.size(), kept)
+      <= total_at(pattern, grid, last.phrase, last.melody)
+
     first = kept[0]
     cell = grid[first.phrase][first.melody]
+    prove is_explained(pattern, notes, grid, first.phrase, first.melody)
     if cell.phrase_back == 0 { return kept }
+    spec rest = kept
     kept.insert(0, Pair {
       phrase: first.phrase - cell.phrase_back,
       melody: first.melody - cell.melody_back,
     })
+
+    prove kept[1..] == rest
   }
 }
