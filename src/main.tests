@@ -48,6 +48,22 @@ test "a load makes a new version, unless it repeats one" {
   })
 }
 
+test "a melody can be removed and corrected, and earlier versions still have it" {
+  with_server(() => {
+    expect send("ann", "LOAD a 60:1 62:2") == "OK version=1"
+    expect send("ann", "REMOVE a") == "OK version=2"
+    expect rejection("ann", "REMOVE a") == "no_melody"
+    expect send("ann", "LOAD a 60:1 62:3") == "OK version=3"
+
+    expect send("ann", "MELODY a") == "OK 60:1 62:3"
+    expect send("ann", "MELODY a @1") == "OK 60:1 62:2"
+    expect rejection("ann", "MELODY a @2") == "no_melody"
+    expect send("ann", "CORPUS") == "OK version=3 melodies=1"
+    expect send("ann", "CORPUS @2") == "OK version=2 melodies=0"
+    expect rejection("ann", "CORPUS @4") == "no_version"
+  })
+}
+
 test "clients that load at once each get a version of their own" {
   with_server(() => {
     replies = simulate(only: [], () => tasks.map_index(3, i => send("c{i}", "LOAD m{i} 60:1")))

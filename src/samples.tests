@@ -1,5 +1,5 @@
 // Notes and queries for tests.
-import ./melody { Note, Pitch, Ticks }
+import ./melody { Melody, Note, Pitch, Ticks }
 import ./pattern { Mode, Pattern, Query, Tolerance }
 
 // With so few pitches and durations, generated melodies often come close to generated phrases.
@@ -20,3 +20,5 @@ pub fn timed(durations: [Ticks]) -> List<Note> { durations.map(ticks => Note { p
 pub fn pattern_of(mode: Mode, tolerance: Tolerance, phrase: [Note]) -> Pattern {
   Pattern(Query { mode, tolerance, phrase })
 }
+
+pub fn melody_of(name: Str, pitches: [Pitch]) -> Melody { Melody { name, notes: pitched(pitches) } }
