@@ -22,3 +22,8 @@ pub fn pattern_of(mode: Mode, tolerance: Tolerance, phrase: [Note]) -> Pattern {
 }
 
 pub fn melody_of(name: Str, pitches: [Pitch]) -> Melody { Melody { name, notes: pitched(pitches) } }
+
+// Names the melodies m0, m1 and so on.
+pub fn corpus_of(tunes: [SmallMelody]) -> List<Frozen<Melody>> {
+  List.filled_by(tunes.size, i => Frozen.of(Melody { name: "m{i}", notes: notes_of(tunes[i]) }))
+}

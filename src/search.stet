@@ -1,0 +1,64 @@
+// Divides a corpus into the melodies that have a phrase and those that lack it.
+import ./alignment { align, Alignment }
+import ./matching { closest_match, is_match, lacks_phrase, needs_at_least }
+import ./melody { Melody, Note }
+import ./pattern { Pattern }
+
+pub data Hit { melody: Frozen<Melody>, distance: Size }
+
+pub type Results {
+  pub readonly pattern: Pattern,
+  pub readonly hits: List<Hit>,  // closest first, and otherwise in the corpus's order
+  pub readonly others: List<Frozen<Melody>>,
+}
+  claim every hit in @hits { is_distance(@pattern, hit.melody.notes, hit.distance) }
+  claim every i in 1..@hits.size { @hits[i - 1].distance <= @hits[i].distance }
+  claim every other in @others { lacks_phrase(@pattern, other.notes) }
+
+// Whether the melody has the phrase with just this many notes altered, within the tolerance, and
+// doesn't have it with fewer.
+pub spec fn is_distance(pattern: Pattern, notes: [Note], distance: Int) -> Bool {
+  distance <= pattern.tolerance
+    and needs_at_least(pattern, notes, distance)
+    and not needs_at_least(pattern, notes, distance + 1)
+}
+
+pub fn search(pattern: Pattern, melodies: [Frozen<Melody>]) -> Results {
+  claim result.pattern == pattern
+  claim result.hits.size + result.others.size == melodies.size
+  claim every melody in melodies {
+    result.others.has(melody) or any hit in result.hits { hit.melody == melody }
+  }
+
+  var hits = List<Hit>(), others = List<Frozen<Melody>>()
+  for melody in melodies {
+    if closest_passage(pattern, melody.notes) is some(passage) {
+      hits.push(Hit { melody, distance: passage.distance() })
+    } else {
+      others.push(melody)
+    }
+  }
+
+  hits.sort_by(hit => hit.distance)
+  Results { pattern, hits, others }
+}
+
+// Alignments are worked out again when they're shown, since they can be as large as the corpus.
+pub fn Results.passage(self, rank: Size) -> Alignment {
+  require rank < @hits.size
+  claim result.distance() == @hits[rank].distance
+
+  closest_passage(@pattern, @hits[rank].melody.notes) else panic("a hit has a passage")
+}
+
+fn closest_passage(pattern: Pattern, notes: [Note]) -> Alignment? {
+  claim if result is some(passage) {
+    is_distance(pattern, notes, passage.distance())
+      and is_match(pattern, notes, alignment.kept_pairs(passage.steps))
+  } else {
+    lacks_phrase(pattern, notes)
+  }
+
+  kept = try closest_match(pattern, notes)
+  align(pattern, notes, kept)
+}
