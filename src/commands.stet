@@ -1,10 +1,19 @@
 // Carries out a request, and returns its reply. A write is answered only once it's on disk, and a
 // read sees only what's on disk.
-import ./protocol { Request }
+import cores
+import tasks
+import ./corpus { Version }
+import ./desk { Desk }
+import ./pattern { Query }
+import ./protocol { PageSize, Request }
+import ./rejection { Rejection }
 import ./replies
+import ./session { Session }
 import ./state { database }
 
-pub fn run(request: Request) -> Text {
+pub const max_work_time = 60s
+
+pub fn run(edit desk: Desk, request: Request) -> Text {
   match request {
     :load(melody) => state.change(draft => {
       draft.corpus.load(melody)
@@ -23,5 +32,35 @@ pub fn run(request: Request) -> Text {
       corpus = database.state().corpus
       "OK {replies.notes(corpus.melody(name, corpus.resolve(requested)).notes)}"
     }
+    :search(query, requested) => {
+      number = desk.open(() => start_session(query, requested))
+      session = desk.session(number)
+      "OK session={number} version={session.version} matches={session.remaining()}"
+    }
+    :next(number, count) => next_page(edit desk.session(number), count)
+    :close(number) => {
+      desk.close(number)
+      "OK"
+    }
   }
+}
+
+fn start_session(query: Query, requested: Version?) -> Session {
+  corpus = database.state().corpus
+  version = corpus.resolve(requested)
+  melodies = corpus.melodies(version)
+  in_background(() => Session(query, version, melodies))
+}
+
+// The cursor moves only once the page is ready, so a rejection skips no hit.
+fn next_page(edit session: Session, limit: PageSize) -> Text {
+  (results, first, count) = (session.results, session.position, min(limit, session.remaining()))
+  page = in_background(() => replies.matches(results.value, first, count))
+  session.advance(count)
+  "{page}OK remaining={session.remaining()}"
+}
+
+// Runs long work on another thread, so that other clients are served meanwhile.
+fn in_background<T: Copy + Owned>(work: pure fn() -> T fails Rejection) -> T {
+  tasks.limit_waits(max_work_time, () => cores.compute(() => work())) else fail Rejection.busy
 }

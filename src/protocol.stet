@@ -1,7 +1,10 @@
 // Parses a line into a request. README.md lists the commands.
 import ./corpus { Version }
 import ./melody { Melody, Name, Note, Notes, Pitch, Ticks }
+import ./pattern { Mode, Phrase, Query, Tolerance }
 import ./rejection { Rejection }
+
+pub type PageSize = Int where 1 <= it <= 1000
 
 // A version of none means the latest.
 pub type Request =
@@ -9,23 +12,33 @@ pub type Request =
   | remove(Name)
   | describe_corpus(Version?)
   | show_melody(name: Name, version: Version?)
+  | search(query: Query, version: Version?)
+  | next(session: Int, count: PageSize)
+  | close(session: Int)
 
 pub fn parse(line: [u8]) -> Request {
   text = line.utf8() else fail Rejection.unknown_command
   words = text.words().list()
   match words[..] {
-    ["LOAD", name, ..] => :load(Melody { name: parse_name(name), notes: parse_notes(words[2..]) })
+    ["LOAD", name, ..] => :load(Melody { name: parse_name(name), notes: parse_melody(words[2..]) })
     ["REMOVE", name] => :remove(parse_name(name))
     ["CORPUS"] => :describe_corpus(none)
     ["CORPUS", version] => :describe_corpus(parse_version(version))
     ["MELODY", name] => :show_melody(parse_name(name), none)
     ["MELODY", name, version] => :show_melody(parse_name(name), parse_version(version))
+    ["SEARCH", version, mode, tolerance, ..] if version.starts_with("@") =>
+      :search(parse_query(mode, tolerance, words[4..]), parse_version(version))
+    ["SEARCH", mode, tolerance, ..] => :search(parse_query(mode, tolerance, words[3..]), none)
+    ["NEXT", session, count] => :next(parse_number(session), parse_page_size(count))
+    ["CLOSE", session] => :close(parse_number(session))
     [word, ..] if is_command(word) => fail Rejection.bad_arguments
     else => fail Rejection.unknown_command
   }
 }
 
-fn is_command(word: Str) -> Bool { word is "LOAD" | "REMOVE" | "CORPUS" | "MELODY" }
+fn is_command(word: Str) -> Bool {
+  word is "LOAD" | "REMOVE" | "CORPUS" | "MELODY" | "SEARCH" | "NEXT" | "CLOSE"
+}
 
 fn parse_number(word: Str) -> Int { word.parse_digits(10) else fail Rejection.bad_number }
 
@@ -36,9 +49,24 @@ fn parse_version(word: Str) -> Version {
 
 fn parse_name(word: Str) -> Name { Name.of(word) else fail Rejection.bad_name }
 
-fn parse_notes(words: [Str]) -> Notes {
-  Notes.of(words.map(word => parse_note(word) else fail Rejection.bad_note))
-    else fail Rejection.bad_melody
+fn parse_page_size(word: Str) -> PageSize {
+  PageSize.of(parse_number(word)) else fail Rejection.bad_number
+}
+
+fn parse_query(mode_word: Str, tolerance_word: Str, note_words: [Str]) -> Query {
+  mode = Mode.from_name(mode_word) else fail Rejection.bad_mode
+  tolerance = Tolerance.of(parse_number(tolerance_word)) else fail Rejection.bad_tolerance
+  phrase = Phrase.of(parse_notes(note_words)) else fail Rejection.bad_phrase
+  if tolerance > phrase.size - 2 { fail Rejection.bad_tolerance }
+  Query { mode, tolerance, phrase }
+}
+
+fn parse_melody(words: [Str]) -> Notes {
+  Notes.of(parse_notes(words)) else fail Rejection.bad_melody
+}
+
+fn parse_notes(words: [Str]) -> List<Note> {
+  words.map(word => parse_note(word) else fail Rejection.bad_note)
 }
 
 fn parse_note(word: Str) -> Note? {

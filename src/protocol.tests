@@ -15,3 +15,18 @@ test "a melody is checked as it's read" {
     expect rejection("LOAD a {note}") == :bad_note
   }
 }
+
+test "a query is checked as it's read" {
+  expect rejection("SEARCH interval") == :bad_arguments
+  expect rejection("SEARCH pitch 0 60:1 62:1") == :bad_mode
+  expect rejection("SEARCH @x rhythm 0 60:1 62:1") == :bad_number
+  expect rejection("SEARCH rhythm 0 60:1") == :bad_phrase
+  expect rejection("SEARCH rhythm 0{" 60:1".repeat(65)}") == :bad_phrase
+  expect rejection("SEARCH rhythm 1 60:1 62:1") == :bad_tolerance
+  expect rejection("SEARCH rhythm 9{" 60:1".repeat(64)}") == :bad_tolerance
+  expect rejection("SEARCH rhythm 8{" 60:1".repeat(64)}") is none
+
+  for count in ["0", "1001", "-1", "99999999999999999999"] {
+    expect rejection("NEXT 1 {count}") == :bad_number
+  }
+}

@@ -6,9 +6,15 @@ pub table Rejection | explanation: Str {
   bad_note          | "a note is PITCH:TICKS, with a pitch of 0 to 127 and 1 to 1000000 ticks"
   bad_melody        | "a melody has 1 to 10000 notes"
   bad_number        | "a number is malformed or out of range"
+  bad_mode          | "the mode is interval, contour or rhythm"
+  bad_phrase        | "a phrase has 2 to 64 notes"
+  bad_tolerance     | "the tolerance is 0 to 8, and has to leave two of the phrase's notes unaltered"
+  no_session        | "this connection has no such session"
   no_melody         | "that version of the corpus has no such melody"
   no_version        | "the corpus hasn't reached that version"
   name_taken        | "something different already has that name"
+  too_many_sessions | "a connection may have 8 sessions open"
+  busy              | "the work wasn't finished in time, so try later or ask for less"
   full              | "the server has no room for that"
   line_too_long     | "a line has at most 256 KiB"
   not_saved         | "the change couldn't be saved, so send it again later"

@@ -1,6 +1,32 @@
-// The text of replies.
+// The text of replies. Positions count from 1 here, as musicians count notes.
+import ./alignment { Step }
 import ./melody { Note }
+import ./search { Results }
 
 pub fn notes(sequence: [Note]) -> Text { sequence.map(note => note_text(note)).join(" ") }
+
+// Returns a line for each of `count` hits, starting at rank `first`.
+pub fn matches(results: Results, first: Size, count: Size) -> Text {
+  var lines = ""
+  for rank in first..first + count {
+    melody = results.hits[rank].melody
+    passage = results.passage(rank)
+    steps = passage.steps.map(step => step_text(step, melody.notes)).join(" ")
+    lines.add("MATCH {melody.name} distance={passage.distance()}")
+    lines.add(" passage={passage.start + 1}-{passage.end} {steps}\n")
+  }
+
+  lines
+}
+
+// A step shows the phrase's note only by its position, so it's the same in every key and tempo.
+fn step_text(step: Step, melody: [Note]) -> Text {
+  match step {
+    :same(pair) => "{pair.phrase + 1}={note_text(melody[pair.melody])}"
+    :changed(pair) => "{pair.phrase + 1}~{note_text(melody[pair.melody])}"
+    :missing(at) => "{at + 1}-"
+    :extra(at) => "+{note_text(melody[at])}"
+  }
+}
 
 fn note_text(note: Note) -> Text { "{note.pitch}:{note.ticks}" }

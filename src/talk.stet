@@ -1,26 +1,32 @@
 // Handles one connection: it reads each line, runs it, and sends the reply.
 import error
 import net
+import tasks
 import server/listener
 import ./commands
+import ./desk { Desk }
 import ./protocol
 import ./rejection { Rejection }
 
 const max_line_size = 256 << 10  // This is about twice what the longest melody needs.
 
 pub const options: listener.Options = listener.Options {
+  idle_timeout: 2h,  // Sessions end with their connection, and choosing examples takes a while.
   request_read_timeout: 30s,
   shutdown_timeout: 4s,
   files_per_connection: 0,
+  memory_per_connection: 16 << 20,  // A session of the largest corpus holds up to 2 MB.
+  limits: tasks.Limits { cpu: :per_slice(commands.max_work_time * 2) },
 }
 
 pub fn handle_connection(edit connection: listener.Connection) {
+  var desk = Desk()
   loop {
     connection.mark_idle()  // A shutdown doesn't wait for a connection that is between requests.
     line = connection.read_line(max_line_size)
     if line.trim().is_empty() { continue }
 
-    reply = commands.run(protocol.parse(line)) catch e {
+    reply = commands.run(edit desk, protocol.parse(line)) catch e {
       match e {
         // The client may be speaking another protocol, so its later lines mustn't run as commands.
         Rejection(:unknown_command) => return connection.send("{error_line(:unknown_command)}\n")

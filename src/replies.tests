@@ -1,0 +1,44 @@
+import ./model
+import ./pattern { Mode }
+import ./samples { corpus_of, notes_of, pattern_of, SmallMelody, SmallPhrase }
+
+// Reads a line as a client would, and checks it against the notes alone.
+test "a MATCH line shows a real passage, at the distance that it reports" (
+  mode: Mode,
+  small_phrase: SmallPhrase,
+  tune: SmallMelody,
+) {
+  (phrase, melody) = (notes_of(small_phrase), notes_of(tune))
+  results = search.search(pattern_of(mode, phrase.size - 2, phrase), corpus_of([tune]))
+  if results.hits.is_empty() { return }
+
+  line = matches(results, 0, 1)
+  words = line.words().list()
+  first = words[3].trim_prefix("passage=").cut('-').0.to_int() else panic("no passage")
+  var i = 0, j = first - 1, same = List<(Note, Note)>()
+  for step in words[4..] {
+    if step == "{i + 1}-" {
+      i += 1
+      continue
+    }
+
+    heard = "{melody[j].pitch}:{melody[j].ticks}"
+    if step != "+{heard}" {
+      if step == "{i + 1}={heard}" {
+        same.push((phrase[i], melody[j]))
+      } else {
+        expect step == "{i + 1}~{heard}"
+      }
+
+      i += 1
+    }
+
+    j += 1
+  }
+
+  altered = words[4..].size - same.size
+  expect i == phrase.size
+  expect words[..4].join(" ") == "MATCH m0 distance={altered} passage={first}-{j}"
+  expect model.distance(mode, same.map(pair => pair.0), same.map(pair => pair.1)) == 0
+  expect model.distance(mode, phrase, melody) == altered
+}
