@@ -38,6 +38,16 @@ pub fn run(edit desk: Desk, request: Request) -> Text {
       "OK session={number} version={session.version} matches={session.remaining()}"
     }
     :next(number, count) => next_page(edit desk.session(number), count)
+    :select(number, names) => {
+      edit session = desk.session(number)
+      session.select(names)
+      "OK examples={session.examples.size}"
+    }
+    :drop(number, name) => {
+      edit session = desk.session(number)
+      session.drop(name)
+      "OK examples={session.examples.size}"
+    }
     :close(number) => {
       desk.close(number)
       "OK"

@@ -153,3 +153,19 @@ test "a search during a load sees just the melodies of the version that it repor
     expect found is "OK session=1 version=0 matches=0" | "OK session=1 version=1 matches=1"
   })
 }
+
+// ## Examples and controls
+
+test "only matches can be selected, and a rejected selection changes nothing" {
+  with_server(() => {
+    load_tunes()
+    _ = send("ann", search_jacques)
+    expect rejection("ann", "SELECT 1 minor drone") == "not_a_match"
+    expect rejection("ann", "SELECT 1 nobody") == "not_a_match"
+    expect rejection("ann", "DROP 1 minor") == "not_selected"
+
+    expect send("ann", "SELECT 1 minor minor") == "OK examples=1"
+    expect send("ann", "SELECT 1 jacques minor") == "OK examples=2"
+    expect send("ann", "DROP 1 minor") == "OK examples=1"
+  })
+}

@@ -14,6 +14,8 @@ pub type Request =
   | show_melody(name: Name, version: Version?)
   | search(query: Query, version: Version?)
   | next(session: Int, count: PageSize)
+  | select(session: Int, names: List<Name>)
+  | drop(session: Int, name: Name)
   | close(session: Int)
 
 pub fn parse(line: [u8]) -> Request {
@@ -30,6 +32,9 @@ pub fn parse(line: [u8]) -> Request {
       :search(parse_query(mode, tolerance, words[4..]), parse_version(version))
     ["SEARCH", mode, tolerance, ..] => :search(parse_query(mode, tolerance, words[3..]), none)
     ["NEXT", session, count] => :next(parse_number(session), parse_page_size(count))
+    ["SELECT", session, _, ..] =>
+      :select(parse_number(session), words[2..].map(word => parse_name(word)))
+    ["DROP", session, name] => :drop(parse_number(session), parse_name(name))
     ["CLOSE", session] => :close(parse_number(session))
     [word, ..] if is_command(word) => fail Rejection.bad_arguments
     else => fail Rejection.unknown_command
@@ -37,7 +42,7 @@ pub fn parse(line: [u8]) -> Request {
 }
 
 fn is_command(word: Str) -> Bool {
-  word is "LOAD" | "REMOVE" | "CORPUS" | "MELODY" | "SEARCH" | "NEXT" | "CLOSE"
+  word is "LOAD" | "REMOVE" | "CORPUS" | "MELODY" | "SEARCH" | "NEXT" | "SELECT" | "DROP" | "CLOSE"
 }
 
 fn parse_number(word: Str) -> Int { word.parse_digits(10) else fail Rejection.bad_number }

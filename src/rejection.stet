@@ -12,6 +12,9 @@ pub table Rejection | explanation: Str {
   no_session        | "this connection has no such session"
   no_melody         | "that version of the corpus has no such melody"
   no_version        | "the corpus hasn't reached that version"
+  not_a_match       | "only a match of this session's search can be an example"
+  not_selected      | "that melody isn't one of the session's examples"
+  too_many_examples | "a session may have 256 examples"
   name_taken        | "something different already has that name"
   too_many_sessions | "a connection may have 8 sessions open"
   busy              | "the work wasn't finished in time, so try later or ask for less"

@@ -1,0 +1,25 @@
+import ./samples { melody_of, pitched }
+
+// Searches for a rising tone, which the melodies named `hit-N` have and those named `other-N` lack.
+fn session_of(hits: Size, others: Size) -> Session {
+  melodies = List.filled_by(hits, i => melody_of("hit-{i}", [60, 62]))
+    + List.filled_by(others, i => melody_of("other-{i}", [62, 60]))
+  query = Query { mode: :interval, tolerance: 0, phrase: pitched([50, 52]) }
+  Session(query, 7, melodies.map(it => Frozen.of(it)))
+}
+
+fn hit_names(count: Size) -> List<Name> { List.filled_by(count, i => Name("hit-{i}")) }
+
+test "examples are kept in the order of the hits, however they were selected" {
+  var session = session_of(3, 0)
+  session.select(["hit-2"])
+  session.select(["hit-0"])
+  expect session.examples.map(it => "{it.melody.name}") == ["hit-0", "hit-2"]
+}
+
+test "a session may have 256 examples" {
+  var session = session_of(257, 0)
+  session.select(hit_names(256))
+  expect session.select(["hit-256"]) fails :too_many_examples
+  expect session.examples.size == 256
+}
