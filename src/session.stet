@@ -1,12 +1,11 @@
 // A session is one search of one version of the corpus, with a cursor over its hits and the
 // examples that have been selected from them.
+import ./controls { max_examples }
 import ./corpus { Version }
 import ./melody { Melody, Name }
 import ./pattern { Pattern, Query }
 import ./rejection { Rejection }
 import ./search { Hit, is_distance, Results }
-
-const max_examples = 256
 
 pub type Session {
   pub readonly version: Version,

@@ -1,0 +1,94 @@
+import ./samples { melody_of }
+
+type SmallLength = Int where 2 <= it <= 7
+type SmallRange = Int where 0 <= it <= 5
+data Shape { length: SmallLength, range: SmallRange }
+type FewShapes = List<Shape> where it.size <= 4
+type SomeShapes = List<Shape> where it.size <= 7
+
+// Makes a melody of each length and range, named by `prefix` and its position.
+fn tunes(prefix: Str, shapes: [(Int, Int)]) -> List<Frozen<Melody>> {
+  List.filled_by(shapes.size, i => {
+    (length, range) = shapes[i]
+    Frozen.of(melody_of("{prefix}{i}", List.filled_by(length, at => if at == 1 {
+      range
+    } else {
+      0
+    })))
+  })
+}
+
+fn chosen(
+  examples: [(Int, Int)],
+  candidates: [(Int, Int)],
+  percent: Percent,
+  semitones: Semitones,
+) -> Text {
+  likeness = Likeness { length_percent: percent, range_semitones: semitones }
+  controls = choose(tunes("e", examples), tunes("c", candidates), likeness) catch e {
+    return "none for {e.examples.join(" ")}"
+  }
+
+  controls.map(it => it.name).join(" ")
+}
+
+test "the limits are inclusive, and a percentage is of the example's length" {
+  for shape in [(18, 12), (22, 12), (20, 10), (20, 14)] {
+    expect chosen([(20, 12)], [shape], 10, 2) == "c0"
+  }
+
+  for shape in [(17, 12), (23, 12), (20, 9), (20, 15)] {
+    expect chosen([(20, 12)], [shape], 10, 2) == "none for e0"
+  }
+
+  expect chosen([(18, 12)], [(20, 12)], 10, 2) == "none for e0"
+}
+
+test "an example gives up its nearest candidate if another needs it" {
+  expect chosen([(10, 5), (10, 4)], [(10, 5), (10, 6)], 0, 1) == "c1 c0"
+}
+
+test "two examples can't share the only candidate" {
+  expect chosen([(10, 5), (10, 4)], [(10, 4)], 0, 1) == "none for e0"
+  expect chosen([(10, 5)], [], 100, 127) == "none for e0"
+}
+
+// Tries every way of giving the examples different candidates.
+fn least_total(examples: [Shape], candidates: [Shape], percent: Int, semitones: Int) -> Int? {
+  example = examples.first() else return 0
+  var totals = List<Int>()
+  for i, candidate in candidates {
+    (notes, steps) =
+      ((candidate.length - example.length).abs(), (candidate.range - example.range).abs())
+    if notes > example.length * percent / 100 or steps > semitones { continue }
+    rest = least_total(examples[1..], candidates[..i] + candidates[i + 1..], percent, semitones)
+    if rest is some(total) { totals.push(total + notes + steps) }
+  }
+
+  totals.min()
+}
+
+test "controls are found whenever they exist, with the smallest total gap" (
+  examples: FewShapes,
+  candidates: SomeShapes,
+  percent: Percent,
+  semitones: SmallRange,
+) {
+  wanted = tunes("e", examples.map(it => (Int(it.length), Int(it.range))))
+  offered = tunes("c", candidates.map(it => (Int(it.length), Int(it.range))))
+  best = least_total(examples, candidates, percent, semitones)
+  controls = choose(wanted, offered, Likeness {
+    length_percent: percent,
+    range_semitones: semitones,
+  }) catch _ {
+    expect best is none
+    return
+  }
+
+  var total = 0
+  for i, control in controls {
+    total += gap(profile_of(wanted[i].value), profile_of(control.value))
+  }
+
+  expect best == total
+}
