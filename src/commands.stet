@@ -48,6 +48,11 @@ pub fn run(edit desk: Desk, request: Request) -> Text {
       session.drop(name)
       "OK examples={session.examples.size}"
     }
+    :choose_controls(number, likeness) => {
+      edit session = desk.session(number)
+      session = in_background(() => session.with_controls(likeness))
+      "{replies.pairs(session.pairs())}OK pairs={session.examples.size}"
+    }
     :close(number) => {
       desk.close(number)
       "OK"
@@ -71,6 +76,6 @@ fn next_page(edit session: Session, limit: PageSize) -> Text {
 }
 
 // Runs long work on another thread, so that other clients are served meanwhile.
-fn in_background<T: Copy + Owned>(work: pure fn() -> T fails Rejection) -> T {
+fn in_background<T: Copy + Owned, E: Copy>(work: pure fn() -> T fails E) -> T {
   tasks.limit_waits(max_work_time, () => cores.compute(() => work())) else fail Rejection.busy
 }

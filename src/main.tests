@@ -169,3 +169,30 @@ test "only matches can be selected, and a rejected selection changes nothing" {
     expect send("ann", "DROP 1 minor") == "OK examples=1"
   })
 }
+
+test "each example gets a control, or the reply names those that can't" {
+  with_server(() => {
+    load_tunes()
+    _ = send("ann", search_jacques)
+    expect rejection("ann", "CONTROLS 1 0 0") == "no_examples"
+    _ = send("ann", "SELECT 1 jacques minor")
+
+    expect rejection("ann", "CONTROLS 1 0 2") == "no_controls"
+    expect send("ann", "CONTROLS 1 0 2").ends_with("without a control: jacques")
+    expect send("ann", "CONTROLS 1 0 3") == """
+      PAIR jacques bugle distance=0 lengths=5,5 ranges=16,19
+      PAIR minor drone distance=1 lengths=5,5 ranges=3,3
+      OK pairs=2
+      """
+  })
+}
+
+test "a match that wasn't selected, or a melody loaded since, is never a control" {
+  with_server(() => {
+    for tune in ["a 60:1 62:1 64:1 60:1", "b 60:1 62:1 63:1 60:1"] { _ = send("bo", "LOAD {tune}") }
+    _ = send("ann", search_jacques)
+    expect send("bo", "LOAD late 60:1 60:1 60:1 64:1") == "OK version=3"
+    _ = send("ann", "SELECT 1 a")
+    expect rejection("ann", "CONTROLS 1 100 127") == "no_controls"
+  })
+}

@@ -1,4 +1,5 @@
 // Parses a line into a request. README.md lists the commands.
+import ./controls { Likeness, Percent, Semitones }
 import ./corpus { Version }
 import ./melody { Melody, Name, Note, Notes, Pitch, Ticks }
 import ./pattern { Mode, Phrase, Query, Tolerance }
@@ -16,6 +17,7 @@ pub type Request =
   | next(session: Int, count: PageSize)
   | select(session: Int, names: List<Name>)
   | drop(session: Int, name: Name)
+  | choose_controls(session: Int, likeness: Likeness)
   | close(session: Int)
 
 pub fn parse(line: [u8]) -> Request {
@@ -35,6 +37,8 @@ pub fn parse(line: [u8]) -> Request {
     ["SELECT", session, _, ..] =>
       :select(parse_number(session), words[2..].map(word => parse_name(word)))
     ["DROP", session, name] => :drop(parse_number(session), parse_name(name))
+    ["CONTROLS", session, percent, semitones] =>
+      :choose_controls(parse_number(session), parse_likeness(percent, semitones))
     ["CLOSE", session] => :close(parse_number(session))
     [word, ..] if is_command(word) => fail Rejection.bad_arguments
     else => fail Rejection.unknown_command
@@ -42,7 +46,8 @@ pub fn parse(line: [u8]) -> Request {
 }
 
 fn is_command(word: Str) -> Bool {
-  word is "LOAD" | "REMOVE" | "CORPUS" | "MELODY" | "SEARCH" | "NEXT" | "SELECT" | "DROP" | "CLOSE"
+  word is "LOAD" | "REMOVE" | "CORPUS" | "MELODY" | "SEARCH" | "NEXT" | "SELECT" | "DROP"
+    | "CONTROLS" | "CLOSE"
 }
 
 fn parse_number(word: Str) -> Int { word.parse_digits(10) else fail Rejection.bad_number }
@@ -56,6 +61,13 @@ fn parse_name(word: Str) -> Name { Name.of(word) else fail Rejection.bad_name }
 
 fn parse_page_size(word: Str) -> PageSize {
   PageSize.of(parse_number(word)) else fail Rejection.bad_number
+}
+
+fn parse_likeness(percent: Str, semitones: Str) -> Likeness {
+  Likeness {
+    length_percent: Percent.of(parse_number(percent)) else fail Rejection.bad_number,
+    range_semitones: Semitones.of(parse_number(semitones)) else fail Rejection.bad_number,
+  }
 }
 
 fn parse_query(mode_word: Str, tolerance_word: Str, note_words: [Str]) -> Query {

@@ -15,6 +15,9 @@ pub table Rejection | explanation: Str {
   not_a_match       | "only a match of this session's search can be an example"
   not_selected      | "that melody isn't one of the session's examples"
   too_many_examples | "a session may have 256 examples"
+  no_examples       | "select an example first"
+  no_controls       | "too few similar melodies lack the phrase, which leaves these without a control:"
+  controls_needed   | "ask for controls first, and again whenever the examples change"
   name_taken        | "something different already has that name"
   too_many_sessions | "a connection may have 8 sessions open"
   busy              | "the work wasn't finished in time, so try later or ask for less"

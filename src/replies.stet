@@ -2,6 +2,7 @@
 import ./alignment { Step }
 import ./melody { Note }
 import ./search { Results }
+import ./sets { Pairing }
 
 pub fn notes(sequence: [Note]) -> Text { sequence.map(note => note_text(note)).join(" ") }
 
@@ -27,6 +28,19 @@ fn step_text(step: Step, melody: [Note]) -> Text {
     :missing(at) => "{at + 1}-"
     :extra(at) => "+{note_text(melody[at])}"
   }
+}
+
+// Returns a line for each pair.
+pub fn pairs(pairings: [Pairing]) -> Text {
+  var lines = ""
+  for pairing in pairings {
+    Pairing { example, distance, control } = pairing
+    lines.add("PAIR {example.name} {control.name} distance={distance}")
+    lines.add(" lengths={example.profile.length},{control.profile.length}")
+    lines.add(" ranges={example.profile.range},{control.profile.range}\n")
+  }
+
+  lines
 }
 
 fn note_text(note: Note) -> Text { "{note.pitch}:{note.ticks}" }

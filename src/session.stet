@@ -1,11 +1,16 @@
-// A session is one search of one version of the corpus, with a cursor over its hits and the
-// examples that have been selected from them.
-import ./controls { max_examples }
+// A session is one search of one version of the corpus. It has a cursor over its hits, the examples
+// that have been selected from them, and their controls.
+import ./controls { has_distinct_names, Likeness, max_examples, profile_of }
 import ./corpus { Version }
+import ./matching { lacks_phrase }
 import ./melody { Melody, Name }
 import ./pattern { Pattern, Query }
 import ./rejection { Rejection }
 import ./search { Hit, is_distance, Results }
+import ./sets { Member, Pairing }
+
+// There's a melody for each example, in the same order.
+pub data Controls { likeness: Likeness, melodies: List<Frozen<Melody>> }
 
 pub type Session {
   pub readonly version: Version,
@@ -13,6 +18,8 @@ pub type Session {
   pub readonly results: Frozen<Results>,
   pub readonly position: Size = 0,        // the number of hits that the cursor has passed
   pub readonly examples: List<Hit> = [],  // in the order of the hits
+  // none until they're asked for, and after the examples change
+  pub readonly controls: Controls? = none,
 }
   claim @results.pattern == Pattern(@query)
   claim @position <= @results.hits.size
@@ -20,6 +27,17 @@ pub type Session {
   claim every example in @examples {
     is_distance(@results.pattern, example.melody.notes, example.distance)
   }
+  claim if @controls is some(chosen) { are_controls_for(@examples, @results.pattern, chosen) }
+
+// Each example has a control of its own, which is like it and lacks the phrase.
+pub spec fn are_controls_for(examples: [Hit], pattern: Pattern, chosen: Controls) -> Bool {
+  chosen.melodies.size == examples.size
+    and has_distinct_names(chosen.melodies)
+    and every i, control in chosen.melodies {
+      lacks_phrase(pattern, control.notes)
+        and chosen.likeness.allows(profile_of(examples[i].melody.value), profile_of(control.value))
+    }
+}
 
 // `melodies` are those of the corpus at `version`. The session never looks at the corpus again.
 pub fn Session.new(query: Query, version: Version, melodies: [Frozen<Melody>]) -> Session {
@@ -47,11 +65,39 @@ pub fn Session.select(edit self, names: [Name]) {
   examples = @results.hits.filter(hit => wanted.has(hit.melody.name))
   if examples.size < wanted.size { fail Rejection.not_a_match }
   if examples.size > max_examples { fail Rejection.too_many_examples }
+  if examples.size == @examples.size { return }
+
   @examples = examples
+  @controls = none
 }
 
 pub fn Session.drop(edit self, name: Name) {
   index =
     @examples.find_where(example => example.melody.name == name) else fail Rejection.not_selected
   _ = @examples.remove(index)
+  @controls = none
 }
+
+// ## Controls
+
+// Returns this session with new controls for all of its examples.
+pub fn Session.with_controls(self, likeness: Likeness) -> Session {
+  claim if succeeds {
+    result.controls is some(chosen) and chosen.likeness == likeness
+  }
+
+  if @examples.is_empty() { fail Rejection.no_examples }
+  melodies = controls.choose(@examples.map(example => example.melody), @results.others, likeness)
+  Session { ..self, controls: Controls { likeness, melodies } }
+}
+
+pub fn Session.pairs(self) -> List<Pairing> {
+  chosen = @controls else fail Rejection.controls_needed
+  List.filled_by(@examples.size, i => Pairing {
+    example: member(@examples[i].melody.value),
+    distance: @examples[i].distance,
+    control: member(chosen.melodies[i].value),
+  })
+}
+
+fn member(melody: Melody) -> Member { Member { name: melody.name, profile: profile_of(melody) } }

@@ -23,3 +23,22 @@ test "a session may have 256 examples" {
   expect session.select(["hit-256"]) fails :too_many_examples
   expect session.examples.size == 256
 }
+
+const alike = Likeness { length_percent: 0, range_semitones: 0 }
+
+test "controls last until the examples change" {
+  var session = session_of(2, 2)
+  session.select(["hit-0"])
+  session = session.with_controls(alike)
+  session.select(["hit-0"])
+  expect session.controls is not none
+
+  if each(true, false) { session.select(["hit-1"]) } else { session.drop("hit-0") }
+  expect session.controls is none
+}
+
+test "the most examples can use up every candidate" {
+  var session = session_of(256, 256)
+  session.select(hit_names(256))
+  expect session.with_controls(alike).pairs().size == 256
+}

@@ -4,6 +4,7 @@ import net
 import tasks
 import server/listener
 import ./commands
+import ./controls { NoControls }
 import ./desk { Desk }
 import ./protocol
 import ./rejection { Rejection }
@@ -31,6 +32,7 @@ pub fn handle_connection(edit connection: listener.Connection) {
         // The client may be speaking another protocol, so its later lines mustn't run as commands.
         Rejection(:unknown_command) => return connection.send("{error_line(:unknown_command)}\n")
         Rejection(reason) => error_line(reason)
+        NoControls(left) => "{error_line(:no_controls)} {left.examples.join(" ")}"
         error.Error(failure) => {
           Log.line("can't save a change: {failure}")
           error_line(if failure.had_no_effect() { :not_saved } else { :maybe_saved })
