@@ -51,11 +51,26 @@ pub fn run(edit desk: Desk, request: Request) -> Text {
     :choose_controls(number, likeness) => {
       edit session = desk.session(number)
       session = in_background(() => session.with_controls(likeness))
-      "{replies.pairs(session.pairs())}OK pairs={session.examples.size}"
+      "{replies.pairs(session.to_set().pairs)}OK pairs={session.examples.size}"
+    }
+    :commit(number, name) => {
+      set = desk.session(number).to_set()
+      state.change(draft => {
+        draft.sets.commit(name, set)
+        "OK version={set.version} pairs={set.pairs.size}"
+      })
     }
     :close(number) => {
       desk.close(number)
       "OK"
+    }
+    :show_set(name) => {
+      set = database.state().sets.get(name)
+      "{replies.recipe(set)}{replies.pairs(set.pairs)}OK version={set.version} pairs={set.pairs.size}"
+    }
+    :list_sets => {
+      names = database.state().sets.names()
+      "{names.map(name => "SET {name}\n").join("")}OK sets={names.size}"
     }
   }
 }

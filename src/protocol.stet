@@ -18,7 +18,10 @@ pub type Request =
   | select(session: Int, names: List<Name>)
   | drop(session: Int, name: Name)
   | choose_controls(session: Int, likeness: Likeness)
+  | commit(session: Int, name: Name)
   | close(session: Int)
+  | show_set(Name)
+  | list_sets
 
 pub fn parse(line: [u8]) -> Request {
   text = line.utf8() else fail Rejection.unknown_command
@@ -39,7 +42,10 @@ pub fn parse(line: [u8]) -> Request {
     ["DROP", session, name] => :drop(parse_number(session), parse_name(name))
     ["CONTROLS", session, percent, semitones] =>
       :choose_controls(parse_number(session), parse_likeness(percent, semitones))
+    ["COMMIT", session, name] => :commit(parse_number(session), parse_name(name))
     ["CLOSE", session] => :close(parse_number(session))
+    ["SET", name] => :show_set(parse_name(name))
+    ["SETS"] => :list_sets
     [word, ..] if is_command(word) => fail Rejection.bad_arguments
     else => fail Rejection.unknown_command
   }
@@ -47,7 +53,7 @@ pub fn parse(line: [u8]) -> Request {
 
 fn is_command(word: Str) -> Bool {
   word is "LOAD" | "REMOVE" | "CORPUS" | "MELODY" | "SEARCH" | "NEXT" | "SELECT" | "DROP"
-    | "CONTROLS" | "CLOSE"
+    | "CONTROLS" | "COMMIT" | "CLOSE" | "SET" | "SETS"
 }
 
 fn parse_number(word: Str) -> Int { word.parse_digits(10) else fail Rejection.bad_number }

@@ -11,6 +11,7 @@ pub table Rejection | explanation: Str {
   bad_tolerance     | "the tolerance is 0 to 8, and has to leave two of the phrase's notes unaltered"
   no_session        | "this connection has no such session"
   no_melody         | "that version of the corpus has no such melody"
+  no_set            | "no set has that name"
   no_version        | "the corpus hasn't reached that version"
   not_a_match       | "only a match of this session's search can be an example"
   not_selected      | "that melody isn't one of the session's examples"

@@ -2,7 +2,7 @@
 import ./alignment { Step }
 import ./melody { Note }
 import ./search { Results }
-import ./sets { Pairing }
+import ./sets { Pairing, StimulusSet }
 
 pub fn notes(sequence: [Note]) -> Text { sequence.map(note => note_text(note)).join(" ") }
 
@@ -28,6 +28,13 @@ fn step_text(step: Step, melody: [Note]) -> Text {
     :missing(at) => "{at + 1}-"
     :extra(at) => "+{note_text(melody[at])}"
   }
+}
+
+// Returns two lines that say how a set was made. The first can be sent back as a command.
+pub fn recipe(set: StimulusSet) -> Text {
+  StimulusSet { version, query, likeness, .. } = set
+  "SEARCH @{version} {query.mode.name} {query.tolerance} {notes(query.phrase)}\n"
+    + "LIKENESS {likeness.length_percent} {likeness.range_semitones}\n"
 }
 
 // Returns a line for each pair.

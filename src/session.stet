@@ -7,7 +7,7 @@ import ./melody { Melody, Name }
 import ./pattern { Pattern, Query }
 import ./rejection { Rejection }
 import ./search { Hit, is_distance, Results }
-import ./sets { Member, Pairing }
+import ./sets { Member, Pairing, StimulusSet }
 
 // There's a melody for each example, in the same order.
 pub data Controls { likeness: Likeness, melodies: List<Frozen<Melody>> }
@@ -91,13 +91,39 @@ pub fn Session.with_controls(self, likeness: Likeness) -> Session {
   Session { ..self, controls: Controls { likeness, melodies } }
 }
 
-pub fn Session.pairs(self) -> List<Pairing> {
-  chosen = @controls else fail Rejection.controls_needed
-  List.filled_by(@examples.size, i => Pairing {
+// Returns the set as it would be committed.
+pub fn Session.to_set(self) -> StimulusSet {
+  claim succeeds == (@controls is not none)
+  claim if succeeds {
+    result.version == @version and result.query == @query and result.pairs.size == @examples.size
+  }
+
+  // No control is used twice.
+  claim if succeeds {
+    every i in 0..result.pairs.size {
+      every j in 0..i { result.pairs[i].control.name != result.pairs[j].control.name }
+    }
+  }
+
+  // Each example has the set's phrase, and its control is like it and lacks that phrase.
+  claim if succeeds and @controls is some(chosen) {
+    every i, pair in result.pairs {
+      pair.example.name == @examples[i].melody.name
+        and is_distance(Pattern(result.query), @examples[i].melody.notes, pair.distance)
+        and pair.control.name == chosen.melodies[i].name
+        and lacks_phrase(Pattern(result.query), chosen.melodies[i].notes)
+        and result.likeness.allows(pair.example.profile, pair.control.profile)
+    }
+  }
+
+  Controls { likeness, melodies } = @controls else fail Rejection.controls_needed
+  pairs = List.filled_by(@examples.size, i => Pairing {
     example: member(@examples[i].melody.value),
     distance: @examples[i].distance,
-    control: member(chosen.melodies[i].value),
+    control: member(melodies[i].value),
   })
+
+  StimulusSet { version: @version, query: @query, likeness, pairs }
 }
 
 fn member(melody: Melody) -> Member { Member { name: melody.name, profile: profile_of(melody) } }

@@ -40,5 +40,5 @@ test "controls last until the examples change" {
 test "the most examples can use up every candidate" {
   var session = session_of(256, 256)
   session.select(hit_names(256))
-  expect session.with_controls(alike).pairs().size == 256
+  expect session.with_controls(alike).to_set().pairs.size == 256
 }

@@ -1,8 +1,44 @@
-// Sets of examples and their controls.
-import ./controls { Profile }
+// The sets of examples and controls that have been committed.
+import server/store
+import ./controls { Likeness, Profile }
+import ./corpus { Version }
 import ./melody { Name }
+import ./pattern { Query }
+import ./rejection { Rejection }
+
+const max_sets = 10_000
 
 pub data Member { name: Name, profile: Profile }
 
 // `distance` is that of the example's closest passage.
 pub data Pairing { example: Member, distance: Size, control: Member }
+
+// The names refer to the corpus at `version`. With the query and the likeness, that's all it takes
+// to make the set again.
+pub data StimulusSet { version: Version, query: Query, likeness: Likeness, pairs: List<Pairing> }
+
+pub type Sets { by_name: store.Table<Name, StimulusSet> = store.Table(max_rows: max_sets) }
+
+pub Sets is store.Tables
+
+pub fn Sets.new() -> Sets { Sets {} }
+
+// Committing the same set again changes nothing, so a client can safely retry.
+pub fn Sets.commit(edit self, name: Name, set: StimulusSet) {
+  if @by_name.get(name) is some(existing) {
+    if existing != set { fail Rejection.name_taken }
+    return
+  }
+
+  if @by_name.size() >= max_sets { fail Rejection.full }
+  @by_name.insert(name, set)
+}
+
+pub fn Sets.get(self, name: Name) -> StimulusSet { @by_name.get(name) else fail Rejection.no_set }
+
+pub fn Sets.names(self) -> List<Name> { @by_name.all().keys() }
+
+// Returns whether the step from `before` leaves all of its sets as they were.
+pub fn Sets.keeps_history(self, before: Sets) -> Bool {
+  @by_name.all_old_rows(before.by_name, _ => false)
+}

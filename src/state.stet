@@ -4,8 +4,9 @@ import server/saved_state
 import server/store
 import ./corpus { Corpus }
 import ./rejection { Rejection }
+import ./sets { Sets }
 
-pub type State { pub corpus: Corpus = Corpus.new() }
+pub type State { pub corpus: Corpus = Corpus.new(), pub sets: Sets = Sets.new() }
 
 pub State is store.Tables
 
@@ -18,6 +19,7 @@ pub State is saved_state.Stored {
       "a version of the corpus never changes",
       after.corpus.keeps_history(before.corpus),
     )
+    tx.guard_rule("a committed set never changes", after.sets.keeps_history(before.sets))
   }
 }
 
