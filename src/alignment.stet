@@ -18,12 +18,7 @@ pub fn Alignment.distance(self) -> Size { @steps.count(step => step is not :same
 pub fn align(pattern: Pattern, notes: [Note], kept: [Pair]) -> Alignment {
   proved require is_match(pattern, notes, kept)
   claim result.distance() == altered_count(pattern.size(), kept)
-
-  // The steps go through the whole phrase and the whole passage in order, and call just the kept
-  // pairs the same.
-  claim result.start < result.end <= notes.size
-  claim covers(result.steps, result.start, pattern.size(), result.end)
-  claim kept_pairs(result.steps) == kept
+  claim is_alignment(pattern, notes, result) and kept_pairs(result.steps) == kept
 
   // The phrase may hang over either end of the melody.
   (first, last) = (kept[0], kept[kept.size - 1])
@@ -84,7 +79,15 @@ fn add_altered(edit steps: List<Step>, start: Size, from: Pair, to: Pair) {
 
 // ## What the claims mean
 
-pub spec fn cost(steps: [Step]) -> Int { steps.count(step => step is not :same(_)) }
+// Whether the steps go through the whole phrase and the whole passage in order, and the notes that
+// they call the same really do match.
+pub spec fn is_alignment(pattern: Pattern, notes: [Note], alignment: Alignment) -> Bool {
+  alignment.start < alignment.end <= notes.size
+    and covers(alignment.steps, alignment.start, pattern.motions.size, alignment.end)
+    and is_match(pattern, notes, kept_pairs(alignment.steps))
+}
+
+spec fn cost(steps: [Step]) -> Int { steps.count(step => step is not :same(_)) }
 
 pub spec fn kept_pairs(steps: [Step]) -> [Pair] {
   steps.flat_map(step => if step is :same(pair) { [pair] } else { [] })

@@ -1,6 +1,6 @@
 // Divides a corpus into the melodies that have a phrase and those that lack it.
-import ./alignment { align, Alignment }
-import ./matching { closest_match, is_match, lacks_phrase, needs_at_least }
+import ./alignment { align, Alignment, is_alignment }
+import ./matching { closest_match, lacks_phrase, needs_at_least }
 import ./melody { Melody, Note }
 import ./pattern { Pattern }
 
@@ -30,6 +30,9 @@ pub fn search(pattern: Pattern, melodies: [Frozen<Melody>]) -> Results {
     result.others.has(melody) or any hit in result.hits { hit.melody == melody }
   }
 
+  claim every hit in result.hits { melodies.has(hit.melody) }
+  claim every other in result.others { melodies.has(other) }
+
   var hits = List<Hit>(), others = List<Frozen<Melody>>()
   for melody in melodies {
     if closest_passage(pattern, melody.notes) is some(passage) {
@@ -47,14 +50,14 @@ pub fn search(pattern: Pattern, melodies: [Frozen<Melody>]) -> Results {
 pub fn Results.passage(self, rank: Size) -> Alignment {
   require rank < @hits.size
   claim result.distance() == @hits[rank].distance
+  claim is_alignment(@pattern, @hits[rank].melody.notes, result)
 
   closest_passage(@pattern, @hits[rank].melody.notes) else panic("a hit has a passage")
 }
 
 fn closest_passage(pattern: Pattern, notes: [Note]) -> Alignment? {
   claim if result is some(passage) {
-    is_distance(pattern, notes, passage.distance())
-      and is_match(pattern, notes, alignment.kept_pairs(passage.steps))
+    is_distance(pattern, notes, passage.distance()) and is_alignment(pattern, notes, passage)
   } else {
     lacks_phrase(pattern, notes)
   }

@@ -27,14 +27,15 @@ pub type Session {
   claim every example in @examples {
     is_distance(@results.pattern, example.melody.notes, example.distance)
   }
-  claim if @controls is some(chosen) { are_controls_for(@examples, @results.pattern, chosen) }
+  claim if @controls is some(chosen) { are_controls_for(@examples, @results.value, chosen) }
 
 // Each example has a control of its own, which is like it and lacks the phrase.
-pub spec fn are_controls_for(examples: [Hit], pattern: Pattern, chosen: Controls) -> Bool {
+pub spec fn are_controls_for(examples: [Hit], results: Results, chosen: Controls) -> Bool {
   chosen.melodies.size == examples.size
     and has_distinct_names(chosen.melodies)
     and every i, control in chosen.melodies {
-      lacks_phrase(pattern, control.notes)
+      results.others.has(control)
+        and lacks_phrase(results.pattern, control.notes)
         and chosen.likeness.allows(profile_of(examples[i].melody.value), profile_of(control.value))
     }
 }
@@ -42,6 +43,7 @@ pub spec fn are_controls_for(examples: [Hit], pattern: Pattern, chosen: Controls
 // `melodies` are those of the corpus at `version`. The session never looks at the corpus again.
 pub fn Session.new(query: Query, version: Version, melodies: [Frozen<Melody>]) -> Session {
   claim result.query == query and result.version == version
+  claim result.results.value == search.search(Pattern(query), melodies)
 
   Session { version, query, results: Frozen.of(search.search(Pattern(query), melodies)) }
 }
