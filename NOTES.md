@@ -18,3 +18,17 @@ SPEC.md leaves these open. Each is followed by what the server does today.
 5. Each of my examples has a control of its own, as near in length and range as I asked.
 6. My session sees one version of the corpus, whatever others load or remove, and my set records that version.
 7. Once I'm told that a melody or a set is saved, it's never lost or changed, and its version can be searched again.
+
+## Other rules
+- A command in lower case isn't one. A line that isn't a command, or is over 256 KiB, gets an error and closes the connection. A blank line is ignored.
+- Equally close melodies come in the order that they were loaded. Of a melody's equally close passages, the one shown is that whose last unaltered note comes first.
+- A phrase may hang over either end of a melody, and the notes that don't fit are missing.
+- There are no rests or chords. Add a rest's time to the note before it.
+- Loading a name that's present succeeds only with the same notes, and makes no new version. To correct a melody, remove it and load it again.
+- Any match may be selected, whether or not the cursor has reached it. Examples are listed in the order of the matches.
+- A control lacks the phrase in the session's mode. It may have the phrase's rhythm, say, if the search was by interval.
+- Controls are chosen together, for the smallest total difference, in which a note of length counts as much as a semitone of range.
+- If any example would be left without a control, CONTROLS names those left over and keeps the session's earlier controls, if it has any.
+- Changing the examples discards the controls, and COMMIT is refused until they're asked for again.
+- A session stays open after COMMIT. Committing to a name that's taken succeeds only with the very same set.
+- A session that hasn't been committed is lost when its connection ends or the server stops.
