@@ -94,16 +94,12 @@ fn fill_grid(pattern: Pattern, notes: [Note]) -> Grid {
   // Any pair can be the first that's kept, if the phrase's earlier notes are all altered.
   var grid = List.filled_by(pattern.size(), row => List.filled(notes.size, Cell { cost: u8(row) }))
   for row in 0..pattern.size() {
-    invariant is_sound(pattern, notes, grid) and is_extended_before(pattern, notes, grid, row, 0)
-
     for column in 0..notes.size {
       invariant is_sound(pattern, notes, grid)
         and is_extended_before(pattern, notes, grid, row, column)
 
       if grid[row][column].cost <= pattern.tolerance {
-        spec before = grid
         extend(pattern, notes, edit grid, Pair { phrase: row, melody: column })
-        proof earlier_cells_stay_extended(pattern, notes, before, grid, row, column)
       }
     }
   }
@@ -124,14 +120,9 @@ fn extend(pattern: Pattern, notes: [Note], edit grid: Grid, from: Pair) {
   for column in from.melody + 1..min(from.melody + reach + 1, notes.size) {
     invariant is_sound(pattern, notes, grid)
       and only_improves_below(pattern, notes, old grid, grid, from.phrase)
-    invariant is_extended(pattern, notes, grid, from, column, 0)
 
     heard = motion(pattern.mode, notes[from.melody], notes[column])
     for row in from.phrase + 1..min(from.phrase + reach + 1, pattern.size()) {
-      invariant is_sound(pattern, notes, grid)
-        and only_improves_below(pattern, notes, old grid, grid, from.phrase)
-      invariant is_extended(pattern, notes, grid, from, column, row)
-
       (phrase_back, melody_back) = (row - from.phrase, column - from.melody)
       offer = cost + max(phrase_back, melody_back) - 1
       if heard == pattern.motions[from.phrase][row] and offer < grid[row][column].cost {
@@ -155,16 +146,7 @@ fn best_ending(pattern: Pattern, notes: [Note], grid: Grid) -> (Pair?, Int) {
 
   var best: Pair? = none, best_total = pattern.tolerance + 1
   for column in 0..notes.size {
-    invariant best_total <= pattern.tolerance + 1
-      and is_ending(pattern, notes, grid, best, best_total)
-    invariant endings_cost_at_least(pattern, grid, column, best_total)
-
     for row in pattern.size() - 1 - pattern.tolerance..pattern.size() {
-      invariant best_total <= pattern.tolerance + 1
-        and is_ending(pattern, notes, grid, best, best_total)
-      invariant endings_cost_at_least(pattern, grid, column, best_total)
-      invariant every earlier in 0..row { total_at(pattern, grid, earlier, column) >= best_total }
-
       total = grid[row][column].cost + (pattern.size() - 1 - row)
       if total < best_total {
         best = Pair { phrase: row, melody: column }
@@ -183,20 +165,15 @@ fn trace_back(pattern: Pattern, notes: [Note], grid: Grid, last: Pair) -> List<P
 
   var kept: List<Pair> = [last]
   loop {
-    invariant is_match(pattern, notes, kept)
     invariant cost_at(grid, kept[0]) + altered_after_first(pattern.size(), kept)
       <= total_at(pattern, grid, last.phrase, last.melody)
 
     first = kept[0]
     cell = grid[first.phrase][first.melody]
-    prove is_explained(pattern, notes, grid, first.phrase, first.melody)
     if cell.phrase_back == 0 { return kept }
-    spec rest = kept
     kept.insert(0, Pair {
       phrase: first.phrase - cell.phrase_back,
       melody: first.melody - cell.melody_back,
     })
-
-    prove kept[1..] == rest
   }
 }

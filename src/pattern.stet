@@ -92,6 +92,4 @@ pub proof fn key_and_tempo_are_ignored(query: Query, other: Query, shift: Int, u
   } by {
     restating_keeps_motion(mode, notes[a], notes[b], others[a], others[b], shift, up, down)
   }
-
-  prove every a in 0..notes.size { Pattern(other).motions[a] == Pattern(query).motions[a] }
 }

@@ -95,21 +95,6 @@ spec fn is_ending(pattern: Pattern, notes: [Note], grid: Grid, last: Pair?, tota
     and total == total_at(pattern, grid, pair.phrase, pair.melody)
 }
 
-proof fn earlier_cells_stay_extended(
-  pattern: Pattern,
-  notes: [Note],
-  before: Grid,
-  after: Grid,
-  row: Int,
-  column: Int,
-) {
-  require has_shape(pattern, notes, before), has_shape(pattern, notes, after)
-  require is_extended_before(pattern, notes, before, row, column)
-  require only_improves_below(pattern, notes, before, after, row)
-
-  claim is_extended_before(pattern, notes, after, row, column)
-}
-
 proof fn no_match_beats_the_endings(pattern: Pattern, notes: [Note], grid: Grid, total: Int) {
   require is_sound(pattern, notes, grid),
     is_extended_before(pattern, notes, grid, pattern.size(), 0)
@@ -120,7 +105,6 @@ proof fn no_match_beats_the_endings(pattern: Pattern, notes: [Note], grid: Grid,
   prove every kept: List<Pair> {
     if is_match(pattern, notes, kept) { altered_count(pattern.size(), kept) >= total }
   } by {
-    prove is_explained(pattern, notes, grid, kept[0].phrase, kept[0].melody)
     follow_the_match(pattern, notes, grid, total, kept)
   }
 }
@@ -134,9 +118,5 @@ proof fn follow_the_match(pattern: Pattern, notes: [Note], grid: Grid, total: In
   claim altered_after_first(pattern.size(), kept) >= 0
   claim cost_at(grid, kept[0]) + altered_after_first(pattern.size(), kept) >= total
 
-  if kept.size > 1 {
-    prove can_follow(pattern, notes, kept[0], kept[1])
-    prove is_extended(pattern, notes, grid, kept[0], notes.size, 0)
-    follow_the_match(pattern, notes, grid, total, kept[1..])
-  }
+  if kept.size > 1 { follow_the_match(pattern, notes, grid, total, kept[1..]) }
 }

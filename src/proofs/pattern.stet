@@ -7,18 +7,12 @@ proof fn ratios_keep_their_order(p: Ticks, q: Ticks, r: Ticks, s: Ticks) {
   claim if p * s < r * q { p * ratio_scale / q < r * ratio_scale / s }
 
   spec rounded = p * ratio_scale / q
-  prove rounded * q <= p * ratio_scale
   prove rounded * q * s <= p * s * ratio_scale
-  prove q * s <= ratio_scale
-  if p * s <= r * q {
-    prove rounded * s * q <= r * ratio_scale * q
-    prove rounded * s <= r * ratio_scale
-  }
+  if p * s <= r * q { prove rounded * s * q <= r * ratio_scale * q }
 
-  if p * s < r * q {
-    prove (rounded + 1) * s * q <= r * ratio_scale * q
-    prove (rounded + 1) * s <= r * ratio_scale
-  }
+  // Cross products that differ do so by at least 1, which once scaled is worth a whole step.
+  prove q * s <= ratio_scale
+  if p * s < r * q { prove (rounded + 1) * s * q <= r * ratio_scale * q }
 }
 
 proof fn restating_keeps_motion(
@@ -35,8 +29,7 @@ proof fn restating_keeps_motion(
 
   claim motion(mode, c, d) == motion(mode, a, b)
 
-  prove b.ticks * c.ticks * down == b.ticks * a.ticks * up
-  prove d.ticks * a.ticks * down == b.ticks * a.ticks * up
+  // Both sides, times `down`, come to b.ticks * a.ticks * up.
   prove b.ticks * c.ticks == d.ticks * a.ticks
 
   motions_are_exact(a, b, c, d)
