@@ -109,10 +109,10 @@ pub fn Session.to_set(self) -> StimulusSet {
 
   // Each example has the set's phrase, and its control is like it and lacks that phrase.
   claim if succeeds and @controls is some(chosen) {
-    every i, pair in result.pairs {
-      pair.example.name == @examples[i].melody.name
+    result.likeness == chosen.likeness and every i, pair in result.pairs {
+      describes(pair.example, @examples[i].melody.value)
         and is_distance(Pattern(result.query), @examples[i].melody.notes, pair.distance)
-        and pair.control.name == chosen.melodies[i].name
+        and describes(pair.control, chosen.melodies[i].value)
         and lacks_phrase(Pattern(result.query), chosen.melodies[i].notes)
         and result.likeness.allows(pair.example.profile, pair.control.profile)
     }
@@ -126,6 +126,10 @@ pub fn Session.to_set(self) -> StimulusSet {
   })
 
   StimulusSet { version: @version, query: @query, likeness, pairs }
+}
+
+spec fn describes(listed: Member, melody: Melody) -> Bool {
+  listed.name == melody.name and listed.profile == profile_of(melody)
 }
 
 fn member(melody: Melody) -> Member { Member { name: melody.name, profile: profile_of(melody) } }
