@@ -86,11 +86,90 @@ pub fn Corpus.keeps_history(self, before: Corpus) -> Bool {
 
 // A name can be loaded again only after it's removed, so only its latest entry can be present.
 fn Corpus.find(self, name: Name, version: Version) -> (Version, Entry)? {
+  claim if result is some((loaded_in, entry)) {
+    identical(@entries.row(loaded_in), some(entry))
+      and entry.melody.name == name
+      and loaded_in <= version
+      and not entry.is_removed_by(version)
+  }
+
+  claim if @is_valid() and result is none {
+    every loaded_in: Version { @present(loaded_in, version)?.name != name }
+  }
+
+  latest = try @latest_load(name, version)
+  if latest.1.is_removed_by(version) { none } else { latest }
+}
+
+fn Corpus.latest_load(self, name: Name, version: Version) -> (Version, Entry)? {
+  claim if result is some((loaded_in, entry)) {
+    identical(@entries.row(loaded_in), some(entry))
+      and entry.melody.name == name
+      and loaded_in <= version
+  }
+
+  claim every other: Version {
+    if other <= version and @entries.row(other) is some(entry) and entry.melody.name == name {
+      result is some((loaded_in, _)) and other <= loaded_in
+    }
+  }
+
   var loads = @entries.all_with_key(it => it.name, name).through(version).reversed()
+  spec start = loads
+  prove start.plan.is_exact and start.plan.is_reversed
+  prove every other: Version {
+    if other <= version and @entries.row(other) is some(entry) and entry.melody.name == name {
+      start.rows_left().has(other)
+    }
+  }
+
   latest = try loads.next()
-  if latest.value().is_removed_by(version) { none } else { (latest.key(), latest.value()) }
+  prove every other: Version {
+    if loads.rows_left().has(other) { loads.plan.has_before(latest.key(), other) }
+  }
+
+  prove every other: Version {
+    if start.rows_left().has(other) { other <= latest.key() }
+  }
+
+  (latest.key(), latest.value())
 }
 
 fn Entry.is_removed_by(self, version: Version) -> Bool {
   @removed_in is some(removal) and removal <= version
+}
+
+// ## What the claims mean
+
+// The melody that `loaded_in` added, if `version` has it.
+spec fn Corpus.present(self, loaded_in: Version, version: Version) -> Melody? {
+  entry = try @entries.row(loaded_in)
+  if loaded_in <= version < (entry.removed_in else (version + 1)) {
+    entry.melody.value
+  } else {
+    none
+  }
+}
+
+// No entry is dated in the future, and a name is removed before it's loaded again. state.stet
+// proves that this is so of a new corpus, and after every change.
+pub spec fn Corpus.is_valid(self) -> Bool {
+  every loaded_in: Version {
+    if @entries.row(loaded_in) is some(entry) {
+      loaded_in <= @version and (entry.removed_in else 0) <= @version and every later: Version {
+        if later > loaded_in and @entries.row(later)?.melody.name == entry.melody.name {
+          entry.removed_in is some(removal) and removal < later
+        }
+      }
+    }
+  }
+}
+
+// Each version of `earlier` is here too, with the same melodies in the same order.
+pub spec fn Corpus.has_versions_of(self, earlier: Corpus) -> Bool {
+  @version >= earlier.version and every version in 0..=earlier.version {
+    every loaded_in: Version {
+      @present(loaded_in, version) == earlier.present(loaded_in, version)
+    }
+  }
 }

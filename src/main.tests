@@ -85,6 +85,21 @@ test "a confirmed load survives a power failure, and one that wasn't saved says 
   })
 }
 
+test "whatever fails, a confirmed load or removal is kept, and so are the versions before it" {
+  (request, count) = each(("LOAD b 62:1", 2), ("REMOVE a", 0))
+  with_server(() => {
+    expect send("ann", "LOAD a 60:1") == "OK version=1"
+    reply = simulate(() => send("ann", request))
+
+    (unchanged, changed) = ("OK version=1 melodies=1", "OK version=2 melodies={count}")
+    latest = send("cy", "CORPUS")
+    if reply.starts_with("OK") { expect latest == changed }
+    if reply.starts_with("ERR not_saved") { expect latest == unchanged }
+    expect latest == changed or latest == unchanged
+    expect send("cy", "MELODY a @1") == "OK 60:1"
+  })
+}
+
 // ## Searching
 
 const search_jacques = "SEARCH interval 1 60:2 62:2 64:2 60:2"

@@ -25,6 +25,15 @@ pub fn Sets.new() -> Sets { Sets {} }
 
 // Committing the same set again changes nothing, so a client can safely retry.
 pub fn Sets.commit(edit self, name: Name, set: StimulusSet) {
+  claim if succeeds { @saved(name) == set } else { identical(self, old self) }
+  claim every other: Name { other == name or @saved(other) == (old self).saved(other) }
+  claim succeeds
+    == if (old self).saved(name) is some(existing) {
+      existing == set
+    } else {
+      (old @by_name).size() < 10_000
+    }
+
   if @by_name.get(name) is some(existing) {
     if existing != set { fail Rejection.name_taken }
     return
@@ -34,11 +43,26 @@ pub fn Sets.commit(edit self, name: Name, set: StimulusSet) {
   @by_name.insert(name, set)
 }
 
-pub fn Sets.get(self, name: Name) -> StimulusSet { @by_name.get(name) else fail Rejection.no_set }
+pub fn Sets.get(self, name: Name) -> StimulusSet {
+  claim if succeeds { @saved(name) == result } else { @saved(name) is none }
+
+  @by_name.get(name) else fail Rejection.no_set
+}
 
 pub fn Sets.names(self) -> List<Name> { @by_name.all().keys() }
 
 // Returns whether the step from `before` leaves all of its sets as they were.
 pub fn Sets.keeps_history(self, before: Sets) -> Bool {
   @by_name.all_old_rows(before.by_name, _ => false)
+}
+
+// ## What the claims mean
+
+pub spec fn Sets.saved(self, name: Name) -> StimulusSet? { @by_name.row(name) }
+
+// Each set of `earlier` is here too, under the same name.
+pub spec fn Sets.has_sets_of(self, earlier: Sets) -> Bool {
+  every name: Name {
+    if earlier.saved(name) is some(set) { @saved(name) == set }
+  }
 }

@@ -13,15 +13,21 @@ pub State is store.Tables
 pub const database = saved_state.Database<State>.new()
 
 pub State is saved_state.Stored {
-  // This runs after every change, and nothing is saved if a rule is broken.
+  // This runs after every change, and nothing is saved if a rule is broken. It's also proved that
+  // no command breaks one.
   fn rules(before: State, after: State, edit tx: saved_state.Tx) {
-    tx.guard_rule(
-      "a version of the corpus never changes",
-      after.corpus.keeps_history(before.corpus),
-    )
-    tx.guard_rule("a committed set never changes", after.sets.keeps_history(before.sets))
+    keeps_versions = after.corpus.keeps_history(before.corpus)
+    tx.guard_rule("a version of the corpus never changes", keeps_versions)
+    proved require if before.corpus.is_valid() { keeps_versions and after.corpus.is_valid() }
+    proved require if before.corpus.is_valid() { after.corpus.has_versions_of(before.corpus) }
+
+    keeps_sets = after.sets.keeps_history(before.sets)
+    tx.guard_rule("a committed set never changes", keeps_sets)
+    proved require keeps_sets and after.sets.has_sets_of(before.sets)
   }
 }
+
+pub proof fn a_new_corpus_is_valid() { claim State {}.corpus.is_valid() }
 
 type Outcome<T: Copy + Owned> = accepted(T) | rejected(Rejection)
 
