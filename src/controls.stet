@@ -1,6 +1,6 @@
 // Gives each example a control of its own, of similar length and range.
 import graph
-import ./melody { max_notes, Melody, Name }
+import ./melody { has_distinct_names, max_notes, Melody, Name }
 
 pub const max_examples = 256
 
@@ -87,12 +87,6 @@ pub fn choose(
 
   if not unmatched.is_empty() { fail NoControls { examples: unmatched } }
   controls
-}
-
-pub spec fn has_distinct_names(melodies: [Frozen<Melody>]) -> Bool {
-  every i in 0..melodies.size {
-    every j in 0..i { melodies[i].name != melodies[j].name }
-  }
 }
 
 // Returns an index into `offered` for each example, as far as they go round. Giving each its

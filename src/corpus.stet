@@ -1,7 +1,7 @@
 // The melodies that have been loaded. Each load or removal makes a new version of the corpus, and
 // every earlier version can still be read.
 import server/store
-import ./melody { Melody, Name }
+import ./melody { has_distinct_names, Melody, Name }
 import ./rejection { Rejection }
 
 // These quotas bound the server's memory and the time that a search takes. Removed melodies count.
@@ -33,6 +33,26 @@ pub fn Corpus.new() -> Corpus { Corpus {} }
 
 // Loading the same melody again changes nothing, so a client can safely retry.
 pub fn Corpus.load(edit self, melody: Melody) {
+  spec was = old self
+  spec latest = old @version
+  claim if fails { identical(self, was) }
+
+  // The latest version gains this melody, and nothing else.
+  claim if succeeds and was.is_valid() {
+    @version == latest + Int(not was.has(latest, melody)) and every other: Melody {
+      @has(@version, other) == (was.has(latest, other) or other == melody)
+    }
+  }
+
+  claim if was.is_valid() {
+    if was.has_name(latest, melody.name) {
+      succeeds == was.has(latest, melody)
+    } else {
+      succeeds
+        == (was.entries.size() < 100_000 and was.total_notes + melody.notes.size <= 5_000_000)
+    }
+  }
+
   if @find(melody.name, @version) is some((_, existing)) {
     if existing.melody.notes != melody.notes { fail Rejection.name_taken }
     return
@@ -46,6 +66,18 @@ pub fn Corpus.load(edit self, melody: Melody) {
 }
 
 pub fn Corpus.remove(edit self, name: Name) {
+  spec was = old self
+  spec latest = old @version
+  claim if fails { identical(self, was) }
+  claim if was.is_valid() { succeeds == was.has_name(latest, name) }
+
+  // The new version loses that melody, and nothing else.
+  claim if succeeds and was.is_valid() {
+    @version == latest + 1 and every other: Melody {
+      @has(@version, other) == (was.has(latest, other) and other.name != name)
+    }
+  }
+
   (loaded_in, entry) = @find(name, @version) else fail Rejection.no_melody
   @version += 1
   @entries.put(loaded_in, Entry { ..entry, removed_in: @version })
@@ -53,23 +85,45 @@ pub fn Corpus.remove(edit self, name: Name) {
 
 // Returns the version that a request asked for, which by default is the latest.
 pub fn Corpus.resolve(self, requested: Version?) -> Version {
+  claim succeeds == ((requested else 0) <= @version)
+  claim if succeeds { result == (requested else @version) }
+
   version = requested else @version
   if version > @version { fail Rejection.no_version }
   version
 }
 
 pub fn Corpus.melody(self, name: Name, version: Version) -> Frozen<Melody> {
+  claim if succeeds { result.name == name and @has(version, result.value) }
+  claim if fails and @is_valid() { not @has_name(version, name) }
+
   (_, entry) = @find(name, version) else fail Rejection.no_melody
   entry.melody
 }
 
 // Returns a version's melodies in the order that they were loaded.
 pub fn Corpus.melodies(self, version: Version) -> List<Frozen<Melody>> {
-  @entries.all()
-    .through(version)
-    .values()
-    .filter(entry => not entry.is_removed_by(version))
-    .map(entry => entry.melody)
+  claim every melody in result { @has(version, melody.value) }
+  claim every melody: Melody {
+    if @has(version, melody) {
+      any listed in result { listed.value == melody }
+    }
+  }
+
+  claim if @is_valid() { has_distinct_names(result) }
+
+  loaded = @entries.all().through(version).to_list()
+  prove loaded.all_distinct(row => row.0)
+  prove every key: Version {
+    if key <= version and @entries.row(key) is not none {
+      any row in loaded { row.0 == key }
+    }
+  }
+
+  kept = loaded.filter(((_, entry)) => not entry.is_removed_by(version))
+  prove kept.all_distinct(row => row.0)
+  prove every (loaded_in, entry) in kept { @present(loaded_in, version) == entry.melody.value }
+  kept.map(((_, entry)) => entry.melody)
 }
 
 // Returns whether the step from `before` leaves all of its versions as they were.
@@ -93,9 +147,7 @@ fn Corpus.find(self, name: Name, version: Version) -> (Version, Entry)? {
       and not entry.is_removed_by(version)
   }
 
-  claim if @is_valid() and result is none {
-    every loaded_in: Version { @present(loaded_in, version)?.name != name }
-  }
+  claim if @is_valid() and result is none { not @has_name(version, name) }
 
   latest = try @latest_load(name, version)
   if latest.1.is_removed_by(version) { none } else { latest }
@@ -149,6 +201,14 @@ spec fn Corpus.present(self, loaded_in: Version, version: Version) -> Melody? {
   } else {
     none
   }
+}
+
+pub spec fn Corpus.has(self, version: Version, melody: Melody) -> Bool {
+  any loaded_in: Version { @present(loaded_in, version) == melody }
+}
+
+pub spec fn Corpus.has_name(self, version: Version, name: Name) -> Bool {
+  any loaded_in: Version { @present(loaded_in, version)?.name == name }
 }
 
 // No entry is dated in the future, and a name is removed before it's loaded again. state.stet

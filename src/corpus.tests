@@ -59,3 +59,11 @@ test "a load that would go over the quota of notes is refused" {
   expect corpus.load(melody_of("a", [60, 61, 62])) fails :full
   corpus.load(melody_of("a", [60, 61]))
 }
+
+test "notes count toward the quota once, even after their melody is removed" {
+  var corpus = Corpus { total_notes: max_total_notes - 3 }
+  for _ in 0..2 { corpus.load(melody_of("a", [60, 61])) }
+  corpus.remove("a")
+  expect corpus.load(melody_of("b", [60, 61])) fails :full
+  corpus.load(melody_of("b", [60]))
+}

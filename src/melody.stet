@@ -22,3 +22,9 @@ fn is_name(text: Str) -> Bool {
   1 <= text.size <= 128
     and text.bytes.all(c => c is 'a'..='z' | 'A'..='Z' | '0'..='9' | '-' | '_' | '.' | '/')
 }
+
+pub spec fn has_distinct_names(melodies: [Frozen<Melody>]) -> Bool {
+  every i in 0..melodies.size {
+    every j in 0..i { melodies[i].name != melodies[j].name }
+  }
+}

@@ -1,9 +1,9 @@
 // A session is one search of one version of the corpus. It has a cursor over its hits, the examples
 // that have been selected from them, and their controls.
-import ./controls { has_distinct_names, Likeness, max_examples, profile_of }
+import ./controls { Likeness, max_examples, profile_of }
 import ./corpus { Version }
 import ./matching { lacks_phrase }
-import ./melody { Melody, Name }
+import ./melody { has_distinct_names, Melody, Name }
 import ./pattern { Pattern, Query }
 import ./rejection { Rejection }
 import ./search { Hit, is_distance, Results }

@@ -5,6 +5,7 @@ import server/store
 import ./corpus { Corpus }
 import ./rejection { Rejection }
 import ./sets { Sets }
+import ./melody { Melody }
 
 pub type State { pub corpus: Corpus = Corpus.new(), pub sets: Sets = Sets.new() }
 
@@ -27,7 +28,10 @@ pub State is saved_state.Stored {
   }
 }
 
-pub proof fn a_new_corpus_is_valid() { claim State {}.corpus.is_valid() }
+pub proof fn a_new_corpus_is_valid_and_empty() {
+  spec new = State {}.corpus
+  claim new.is_valid() and new.version == 0 and every melody: Melody { not new.has(0, melody) }
+}
 
 type Outcome<T: Copy + Owned> = accepted(T) | rejected(Rejection)
 
