@@ -24,10 +24,20 @@ pub type Session {
   claim @results.pattern == Pattern(@query)
   claim @position <= @results.hits.size
   claim @examples.size <= max_examples
+  claim every example in @examples { @results.hits.has(example) }
   claim every example in @examples {
     is_distance(@results.pattern, example.melody.notes, example.distance)
   }
   claim if @controls is some(chosen) { are_controls_for(@examples, @results.value, chosen) }
+  claim every method { @has_search_of(old self) }
+
+pub spec fn Session.has_search_of(self, other: Session) -> Bool {
+  @version == other.version and @query == other.query and @results == other.results
+}
+
+pub spec fn has_name(hits: [Hit], name: Name) -> Bool {
+  any hit in hits { hit.melody.name == name }
+}
 
 // Each example has a control of its own, which is like it and lacks the phrase.
 pub spec fn are_controls_for(examples: [Hit], results: Results, chosen: Controls) -> Bool {
@@ -44,6 +54,7 @@ pub spec fn are_controls_for(examples: [Hit], results: Results, chosen: Controls
 pub fn Session.new(query: Query, version: Version, melodies: [Frozen<Melody>]) -> Session {
   claim result.query == query and result.version == version
   claim result.results.value == search.search(Pattern(query), melodies)
+  claim result.position == 0 and result.examples.is_empty() and result.controls is none
 
   Session { version, query, results: Frozen.of(search.search(Pattern(query), melodies)) }
 }
@@ -52,6 +63,8 @@ pub fn Session.remaining(self) -> Size { @results.hits.size - @position }
 
 pub fn Session.advance(edit self, count: Size) {
   require count <= @remaining()
+  claim @position == old @position + count
+  claim @examples == old @examples and @controls == old @controls
 
   @position += count
 }
@@ -61,23 +74,60 @@ pub fn Session.advance(edit self, count: Size) {
 // Selects all of these melodies, or fails and selects none. Any hit may be selected, whether or not
 // the cursor has reached it.
 pub fn Session.select(edit self, names: [Name]) {
-  var wanted = Set.of(names)
-  for example in @examples { wanted.add(example.melody.name) }
+  claim if fails { identical(self, old self) }
+  claim @position == old @position
+  claim (fails :not_a_match) == any name in names { not has_name(@results.hits, name) }
+  claim if fails {
+    fails :not_a_match
+      or @results.hits.count(
+        hit => names.has(hit.melody.name) or has_name(@examples, hit.melody.name)
+      ) > 256
+  }
+
+  // It adds just these names, and keeps the controls only if none of them is new.
+  claim if succeeds {
+    every name: Name {
+      has_name(@examples, name) == (has_name(old @examples, name) or names.has(name))
+    }
+  }
+
+  claim if every name in names { has_name(old @examples, name) } {
+    succeeds and identical(self, old self)
+  } else {
+    fails or @controls is none
+  }
+
+  var wanted = names_of(@examples)
+  if names.all(name => wanted.has(name)) { return }
+  wanted.extend(names)
 
   examples = @results.hits.filter(hit => wanted.has(hit.melody.name))
-  if examples.size < wanted.size { fail Rejection.not_a_match }
+  found = names_of(examples)
+  if not names.all(name => found.has(name)) { fail Rejection.not_a_match }
   if examples.size > max_examples { fail Rejection.too_many_examples }
-  if examples.size == @examples.size { return }
 
   @examples = examples
   @controls = none
 }
 
 pub fn Session.drop(edit self, name: Name) {
-  index =
-    @examples.find_where(example => example.melody.name == name) else fail Rejection.not_selected
-  _ = @examples.remove(index)
+  claim succeeds == has_name(old @examples, name)
+  claim if fails { identical(self, old self) }
+  claim if succeeds {
+    @examples == (old @examples).filter(example => example.melody.name != name)
+      and @position == old @position
+      and @controls is none
+  }
+
+  if not @examples.any(example => example.melody.name == name) { fail Rejection.not_selected }
+  @examples.retain(example => example.melody.name != name)
   @controls = none
+}
+
+fn names_of(hits: [Hit]) -> Set<Name> {
+  claim every name: Name { result.has(name) == has_name(hits, name) }
+
+  Set.of(hits.map(hit => hit.melody.name))
 }
 
 // ## Controls
@@ -86,6 +136,11 @@ pub fn Session.drop(edit self, name: Name) {
 pub fn Session.with_controls(self, likeness: Likeness) -> Session {
   claim if succeeds {
     result.controls is some(chosen) and chosen.likeness == likeness
+  }
+
+  // Nothing else changes.
+  claim if succeeds {
+    result.has_search_of(self) and result.position == @position and result.examples == @examples
   }
 
   if @examples.is_empty() { fail Rejection.no_examples }
