@@ -2,18 +2,57 @@
 // read sees only what's on disk.
 import cores
 import tasks
-import ./corpus { Version }
+import server/saved_state
+import ./corpus { Corpus, Version }
 import ./desk { Desk }
+import ./melody { Name }
 import ./pattern { Query }
 import ./protocol { PageSize, Request }
 import ./rejection { Rejection }
 import ./replies
-import ./session { Session }
-import ./state { database }
+import ./session { has_name, Session }
+import ./sets { Sets }
+import ./state { database, State }
 
 pub const max_work_time = 60s
 
 pub fn run(edit desk: Desk, request: Request) -> Text {
+  // A rejected request leaves every session as it was, even if the reason is `busy`.
+  claim if fails {
+    every number: Int { identical(desk.opened(number), (old desk).opened(number)) }
+  }
+
+  // A request changes only the session that it names, and only as it should.
+  claim if succeeds {
+    every number: Int {
+      if (old desk).opened(number) is some(was) {
+        if desk.opened(number) is some(now) {
+          is_effect_of(request, number, was, now)
+        } else {
+          request == :close(number)
+        }
+      }
+    }
+  }
+
+  // A new session has searched the version that was asked for.
+  claim every number: Int {
+    if (old desk).opened(number) is none and desk.opened(number) is some(new) {
+      request is :search(query, requested) and is_search_for(new, query, requested)
+    }
+  }
+
+  // What's saved is what was asked for.
+  claim before Corpus.load(_, melody) { request == :load(melody) }
+  claim before Corpus.remove(_, name) { request == :remove(name) }
+  claim before Sets.commit(_, name, set) {
+    request is :commit(number, asked)
+      and name == asked
+      and (old desk).opened(number) is some(session)
+      and session.to_set() returns made
+      and set == made
+  }
+
   match request {
     :load(melody) => state.change(draft => {
       draft.corpus.load(melody)
@@ -76,14 +115,31 @@ pub fn run(edit desk: Desk, request: Request) -> Text {
 }
 
 fn start_session(query: Query, requested: Version?) -> Session {
+  claim if succeeds { is_search_for(result, query, requested) }
+
   corpus = database.state().corpus
   version = corpus.resolve(requested)
   melodies = corpus.melodies(version)
-  in_background(() => Session(query, version, melodies))
+  session = in_background(() => Session(query, version, melodies))
+  prove session.query == query and session.version == version
+  prove session.is_search_of(corpus)
+  session
 }
 
 // The cursor moves only once the page is ready, so a rejection skips no hit.
 fn next_page(edit session: Session, limit: PageSize) -> Text {
+  claim if fails { identical(session, old session) }
+
+  // The page has just the hits that the cursor passes.
+  claim if succeeds {
+    any replies.matches(shown, start, size) returned lines {
+      shown == session.results.value
+        and start == old session.position
+        and session.position == start + size
+        and result.starts_with(lines)
+    }
+  }
+
   (results, first, count) = (session.results, session.position, min(limit, session.remaining()))
   page = in_background(() => replies.matches(results.value, first, count))
   session.advance(count)
@@ -93,4 +149,36 @@ fn next_page(edit session: Session, limit: PageSize) -> Text {
 // Runs long work on another thread, so that other clients are served meanwhile.
 fn in_background<T: Copy + Owned, E: Copy>(work: pure fn() -> T fails E) -> T {
   tasks.limit_waits(max_work_time, () => cores.compute(() => work())) else fail Rejection.busy
+}
+
+// ## What the claims mean
+
+// Whether the session was given just the melodies of the version that it records, in a corpus that
+// was read from the store.
+spec fn is_search_for(session: Session, query: Query, requested: Version?) -> Bool {
+  any saved_state.Database<State>.state(_) returned saved {
+    session.query == query
+      and session.version == (requested else saved.corpus.version)
+      and session.is_search_of(saved.corpus)
+  }
+}
+
+// Whether `request` takes the session with this number from `was` to `now`.
+spec fn is_effect_of(request: Request, number: Int, was: Session, now: Session) -> Bool {
+  now.has_search_of(was) and match request {
+    :next(named, count) if named == number => now.position
+        == min(was.position + count, was.results.hits.size)
+      and now.examples == was.examples
+      and now.controls == was.controls
+    :select(named, names) if named == number => now.position == was.position and every name: Name {
+      has_name(now.examples, name) == (has_name(was.examples, name) or names.has(name))
+    }
+    :drop(named, dropped) if named == number => now.position == was.position and every name: Name {
+      has_name(now.examples, name) == (has_name(was.examples, name) and name != dropped)
+    }
+    :choose_controls(named, likeness) if named == number => now.position == was.position
+      and now.examples == was.examples
+      and now.controls?.likeness == likeness
+    else => identical(now, was)
+  }
 }

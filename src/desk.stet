@@ -6,6 +6,9 @@ const max_open_sessions = 8
 
 // Sessions are numbered from 1, and a number isn't used again after its session is closed.
 pub type Desk { sessions: Map<Int, Session> = Map(), last_number: Int = 0 }
+  claim every number, _ in @sessions { number <= @last_number }
+
+pub spec fn Desk.opened(self, number: Int) -> Session? { @sessions.get(number) }
 
 pub fn Desk.new() -> Desk { Desk {} }
 

@@ -1,7 +1,7 @@
 // A session is one search of one version of the corpus. It has a cursor over its hits, the examples
 // that have been selected from them, and their controls.
 import ./controls { Likeness, max_examples, profile_of }
-import ./corpus { Version }
+import ./corpus { Corpus, Version }
 import ./matching { lacks_phrase }
 import ./melody { has_distinct_names, Melody, Name }
 import ./pattern { Pattern, Query }
@@ -35,6 +35,18 @@ pub spec fn Session.has_search_of(self, other: Session) -> Bool {
   @version == other.version and @query == other.query and @results == other.results
 }
 
+// Whether the hits and the candidates for controls are, between them, just the melodies of the
+// session's version.
+pub spec fn Session.is_search_of(self, corpus: Corpus) -> Bool {
+  @version <= corpus.version
+    and every melody: Melody { corpus.has(@version, melody) == @has_searched(melody) }
+}
+
+pub spec fn Session.has_searched(self, melody: Melody) -> Bool {
+  (any hit in @results.hits { hit.melody.value == melody })
+    or any other in @results.others { other.value == melody }
+}
+
 pub spec fn has_name(hits: [Hit], name: Name) -> Bool {
   any hit in hits { hit.melody.name == name }
 }
@@ -54,6 +66,10 @@ pub spec fn are_controls_for(examples: [Hit], results: Results, chosen: Controls
 pub fn Session.new(query: Query, version: Version, melodies: [Frozen<Melody>]) -> Session {
   claim result.query == query and result.version == version
   claim result.results.value == search.search(Pattern(query), melodies)
+  claim every melody: Melody {
+    result.has_searched(melody) == any given in melodies { given.value == melody }
+  }
+
   claim result.position == 0 and result.examples.is_empty() and result.controls is none
 
   Session { version, query, results: Frozen.of(search.search(Pattern(query), melodies)) }
