@@ -1,5 +1,6 @@
 // Gives each example a control of its own, of similar length and range.
 import graph
+import ./allotment { Candidate, Problem }
 import ./melody { has_distinct_names, max_notes, Melody, Name }
 
 pub const max_examples = 256
@@ -36,6 +37,11 @@ pub fn profile_of(melody: Melody) -> Profile {
 }
 
 pub fn Likeness.allows(self, example: Profile, control: Profile) -> Bool {
+  spec leeway = example.length * @length_percent / 100
+  claim result
+    == (example.length - leeway <= control.length <= example.length + leeway
+      and example.range - @range_semitones <= control.range <= example.range + @range_semitones)
+
   (control.length - example.length).abs() * 100 <= @length_percent * example.length
     and (control.range - example.range).abs() <= @range_semitones
 }
@@ -53,40 +59,64 @@ pub fn choose(
   likeness: Likeness,
 ) -> List<Frozen<Melody>> {
   require examples.size <= max_examples
-  claim if succeeds {
-    result.size == examples.size and has_distinct_names(result) and every i, control in result {
-      candidates.has(control)
-        and likeness.allows(profile_of(examples[i].value), profile_of(control.value))
+  claim if succeeds { are_controls(examples, candidates, likeness, result) }
+  claim if fails { has_no_controls(examples, candidates, likeness) }
+
+  problem = Problem {
+    wanted: examples.map(example => profile_of(example.value)),
+    offered: candidates.map(melody => Candidate { melody, profile: profile_of(melody.value) }),
+    likeness,
+  }
+
+  proposal = assign(problem.wanted, problem.offered.map(candidate => candidate.profile), likeness)
+  chosen = allotment.settle(problem, proposal)
+  prove every others: List<Frozen<Melody>> {
+    if are_controls(examples, candidates, likeness, others) {
+      allotment.is_solution(problem, others)
     }
   }
 
-  wanted = examples.map(example => profile_of(example.value))
-  offered = candidates.map(candidate => profile_of(candidate.value))
-  assignment = assign(wanted, offered, likeness)
-
   var controls = List<Frozen<Melody>>(), unmatched = List<Name>()
-  for i, example in examples {
-    invariant controls.size + unmatched.size == i and has_distinct_names(controls)
+  for i, choice in chosen {
     invariant if unmatched.is_empty() {
-      every j, control in controls {
-        candidates.has(control) and likeness.allows(wanted[j], profile_of(control.value))
-      }
+      controls.size == i
+        and every j in 0..i { chosen[j] is some(control) and control.melody == controls[j] }
+    } else {
+      chosen.has(none)
     }
 
-    if assignment[i] is some(choice) and likeness.allows(wanted[i], offered[choice]) {
-      control = candidates[choice]
-      if controls.any(earlier => earlier.name == control.name) {
-        panic("a control was assigned twice")
-      }
-
-      controls.push(control)
+    if choice is some(control) {
+      controls.push(control.melody)
     } else {
-      unmatched.push(example.name)
+      unmatched.push(examples[i].name)
     }
   }
 
   if not unmatched.is_empty() { fail NoControls { examples: unmatched } }
   controls
+}
+
+// Each example has a candidate of its own, which is like it.
+pub spec fn are_controls(
+  examples: [Frozen<Melody>],
+  candidates: [Frozen<Melody>],
+  likeness: Likeness,
+  controls: [Frozen<Melody>],
+) -> Bool {
+  controls.size == examples.size and has_distinct_names(controls) and every i, control in controls {
+    candidates.has(control)
+      and likeness.allows(profile_of(examples[i].value), profile_of(control.value))
+  }
+}
+
+pub spec fn has_no_controls(
+  examples: [Frozen<Melody>],
+  candidates: [Frozen<Melody>],
+  likeness: Likeness,
+) -> Bool {
+  every controls: List<Frozen<Melody>> {
+    not are_controls(examples, candidates, likeness, controls)
+  }
 }
 
 // Returns an index into `offered` for each example, as far as they go round. Giving each its

@@ -92,3 +92,35 @@ test "controls are found whenever they exist, with the smallest total gap" (
 
   expect best == total
 }
+
+// Tries every way of leaving examples out.
+fn fewest_left_over(examples: [Shape], candidates: [Shape], semitones: Int) -> Int {
+  if least_total(examples, candidates, 50, semitones) is not none { return 0 }
+  var fewest = examples.size
+  for i in 0..examples.size {
+    fewest =
+      min(fewest, 1 + fewest_left_over(examples[..i] + examples[i + 1..], candidates, semitones))
+  }
+
+  fewest
+}
+
+test "a refusal names the fewest examples that have to be dropped" (
+  examples: FewShapes,
+  candidates: FewShapes,
+  semitones: SmallRange,
+) {
+  reply = chosen(
+    examples.map(it => (Int(it.length), Int(it.range))),
+    candidates.map(it => (Int(it.length), Int(it.range))),
+    50,
+    semitones,
+  )
+  var rest = List<Shape>()
+  for i, example in examples {
+    if not reply.words().has("e{i}") { rest.push(example) }
+  }
+
+  expect fewest_left_over(rest, candidates, semitones) == 0
+  expect examples.size - rest.size == fewest_left_over(examples, candidates, semitones)
+}

@@ -154,6 +154,16 @@ pub fn Session.with_controls(self, likeness: Likeness) -> Session {
     result.controls is some(chosen) and chosen.likeness == likeness
   }
 
+  // It refuses only if there are no examples, or no way to give them all controls.
+  claim if fails {
+    @examples.is_empty()
+      or controls.has_no_controls(
+        @examples.map(example => example.melody),
+        @results.others,
+        likeness,
+      )
+  }
+
   // Nothing else changes.
   claim if succeeds {
     result.has_search_of(self) and result.position == @position and result.examples == @examples

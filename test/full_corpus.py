@@ -50,6 +50,7 @@ with server("data") as (process, port):
     assert sorted(line.split()[1] for line in matches) == sorted(examples)
 
     ann.expect(f"SELECT 1 {' '.join(examples)}", "OK examples=256")
+    ann.expect("CONTROLS 1 0 0", "ERR no_controls")
     pairs = ann.expect("CONTROLS 1 20 6", "OK pairs=256")
     controls = {line.split()[2] for line in pairs}
     assert len(controls) == EXAMPLES and controls.isdisjoint(examples)
