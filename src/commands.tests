@@ -1,16 +1,27 @@
-// Work takes no time in a test, so these get `busy` by giving a request a deadline that has already
-// passed. slow/busy.py makes the built server overrun its own.
-import system { FakeDisk }
+// These tests run requests on a real store, without a connection.
+import system { FakeDisk, FakeEnv }
+import ./controls { NoControls }
+import ./melody { Pitch }
+import ./model
 import ./protocol
+import ./samples { pitched }
 
-with Fs, Disk, FileInfo, FileControl = FakeDisk.new()
+with Fs, Disk, FileInfo, FileControl = FakeDisk.new(), Env = FakeEnv.new()
 
 fn ask(edit desk: Desk, line: Str) -> Text {
   run(edit desk, protocol.parse(line)) catch e {
-    if e is Rejection(reason) { "ERR {reason.name}" } else { "ERR other" }
+    match e {
+      Rejection(reason) => "ERR {reason.name}"
+      NoControls(_) => "ERR no_controls"
+      else => panic("the store failed")
+    }
   }
 }
 
+// ## Running out of time
+
+// Work takes no time in a test, so this gives the request a deadline that has already passed.
+// slow/busy.py makes the built server overrun its own.
 fn ask_too_late(edit desk: Desk, line: Str) -> Text {
   tasks.limit_waits(0s, () => ask(edit desk, line))
 }
@@ -46,5 +57,173 @@ test "a request that's rejected as busy leaves the cursor and the controls, and 
     expect ask(edit desk, "COMMIT 1 study") == "OK version=3 pairs=1"
     expect ask(edit desk, "SET study").contains("\nLIKENESS 0 0\nPAIR first falling ")
     expect ask(edit desk, search_step) == "OK session=2 version=3 matches=2"
+  }
+}
+
+// ## A study, against plain lists
+
+type Title = a | b | c | d | e
+type Tune = exact | near | flat | wide | short
+
+// Two tunes have the phrase. Of the rest, only `flat` is within 0% and 4 semitones of those.
+fn pitches(tune: Tune) -> List<Pitch> {
+  match tune {
+    :exact => [50, 52, 54, 50]
+    :near => [70, 72, 73, 70]
+    :flat => [60, 60, 60, 60]
+    :wide => [60, 70, 80, 90]
+    :short => [60, 60]
+  }
+}
+
+data Row { title: Title, tune: Tune }
+
+fn Row.distance(self) -> Int {
+  model.distance(:interval, pitched([60, 62, 64, 60]), pitched(pitches(@tune)))
+}
+
+type Action =
+  | load(Row)
+  | remove(Title)
+  | search(versions_back: u8)
+  | next
+  | select(Title, Title)
+  | drop(Title)
+  | controls(is_strict: Bool)
+  | commit
+
+type Actions = List<Action> where it.size <= 30
+
+// Every version of the corpus, the latest session, and the text of each committed set.
+data Study {
+  versions: List<List<Row>> = [[]],
+  session: Int = 0,
+  version: Size = 0,
+  unseen: List<Row> = [],
+  examples: List<Row> = [],
+  set: Text? = none,
+  committed: List<Text> = [],
+}
+
+const phrase_words = "interval 1 60:1 62:1 64:1 60:1"
+
+fn Study.hits(self) -> List<Row> {
+  rows = @versions[@version]
+  rows.filter(row => row.distance() == 0) + rows.filter(row => row.distance() == 1)
+}
+
+// Takes the action in the study and on the desk, and compares them.
+fn Study.act(edit self, edit desk: Desk, action: Action) {
+  latest = @versions[@versions.size - 1]
+  match action {
+    :load(row) => {
+      reply = ask(edit desk, "LOAD {row.title} {pitches(row.tune).map(it => "{it}:1").join(" ")}")
+      if latest.any(it => it.title == row.title and it != row) {
+        expect reply == "ERR name_taken"
+      } else {
+        if not latest.has(row) { @versions.push(latest + [row]) }
+        expect reply == "OK version={@versions.size - 1}"
+      }
+    }
+    :remove(title) => {
+      rest = latest.filter(it => it.title != title)
+      if rest != latest { @versions.push(rest) }
+      expect ask(edit desk, "REMOVE {title}")
+        == if rest == latest { "ERR no_melody" } else { "OK version={@versions.size - 1}" }
+    }
+    :search(_) if @session == 8 => {
+      expect ask(edit desk, "SEARCH {phrase_words}") == "ERR too_many_sessions"
+    }
+    :search(versions_back) => {
+      @session += 1
+      @version = @versions.size - 1 - versions_back % @versions.size
+      (@unseen, @examples, @set) = (@hits(), [], none)
+      expect ask(edit desk, "SEARCH @{@version} {phrase_words}")
+        == "OK session={@session} version={@version} matches={@unseen.size}"
+    }
+    :next => {
+      reply = ask(edit desk, "NEXT {@session} 1")
+      if @unseen.is_empty() {
+        expect reply == "OK remaining=0"
+      } else {
+        row = @unseen.remove(0)
+        expect reply.starts_with("MATCH {row.title} distance={row.distance()} ")
+        expect reply.lines()[1..] == ["OK remaining={@unseen.size}"]
+      }
+    }
+    :select(first, second) => {
+      reply = ask(edit desk, "SELECT {@session} {first} {second}")
+      if [first, second].all(title => @hits().any(it => it.title == title)) {
+        @set_examples(@hits().filter(it => @examples.has(it) or [first, second].has(it.title)))
+        expect reply == "OK examples={@examples.size}"
+      } else {
+        expect reply == "ERR not_a_match"
+      }
+    }
+    :drop(title) => {
+      rest = @examples.filter(it => it.title != title)
+      expect ask(edit desk, "DROP {@session} {title}")
+        == if rest == @examples { "ERR not_selected" } else { "OK examples={rest.size}" }
+      @set_examples(rest)
+    }
+    :controls(is_strict) => @ask_for_controls(edit desk, is_strict)
+    :commit => {
+      reply = ask(edit desk, "COMMIT {@session} set-{@committed.size}")
+      if @set is some(text) {
+        @committed.push(text + reply)
+        expect reply == "OK version={@version} pairs={@examples.size}"
+      } else {
+        expect reply == "ERR controls_needed"
+      }
+    }
+  }
+}
+
+fn Study.set_examples(edit self, examples: [Row]) {
+  if examples != @examples { (@examples, @set) = (examples, none) }
+}
+
+fn Study.ask_for_controls(edit self, edit desk: Desk, is_strict: Bool) {
+  likeness = if is_strict { "0 4" } else { "100 127" }
+  reply = ask(edit desk, "CONTROLS {@session} {likeness}")
+  var unused = Set.of(
+    @versions[@version]
+      .filter(row => row.distance() > 1 and (row.tune is :flat or not is_strict))
+      .map(row => "{row.title}")
+  )
+  if @examples.is_empty() {
+    expect reply == "ERR no_examples"
+  } else if unused.size < @examples.size {
+    expect reply == "ERR no_controls"
+  } else {
+    lines = reply.lines()
+    for i, example in @examples {
+      words = lines[i].words().list()
+      expect words[1] == example.title.name and words[3] == "distance={example.distance()}"
+      expect unused.has(words[2])
+      unused.swap_remove(words[2])
+    }
+
+    expect lines[@examples.size..] == ["OK pairs={@examples.size}"]
+    pairs = lines[..@examples.size].join("\n")
+    @set = "SEARCH @{@version} {phrase_words}\nLIKENESS {likeness}\n{pairs}\n"
+  }
+}
+
+test "a study agrees with plain lists, and its sets stay as they were shown" (actions: Actions) {
+  with saved_state.Store = database.open_in("data") {
+    var study = Study {}, desk = Desk()
+    for i, tune in Tune.all {
+      study.act(edit desk, :load(Row { title: Title.all[i], tune }))
+    }
+
+    // Generated actions would seldom get as far as a set by themselves.
+    opening: List<Action> = [:search(0), :select(:a, :b), :controls(false), :commit]
+    for action in opening + actions + [:commit] { study.act(edit desk, action) }
+
+    for i, text in study.committed { expect ask(edit desk, "SET set-{i}") == text }
+    for version, rows in study.versions {
+      expect ask(edit desk, "CORPUS @{version}") == "OK version={version} melodies={rows.size}"
+    }
   }
 }

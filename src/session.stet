@@ -1,5 +1,7 @@
 // A session is one search of one version of the corpus. It has a cursor over its hits, the examples
 // that have been selected from them, and their controls.
+part proofs/session
+
 import ./controls { Likeness, max_examples, profile_of }
 import ./corpus { Corpus, Version }
 import ./matching { lacks_phrase }
@@ -25,6 +27,7 @@ pub type Session {
   claim @position <= @results.hits.size
   claim @examples.size <= max_examples
   claim every example in @examples { @results.hits.has(example) }
+  claim @examples == @results.hits.filter(hit => has_name(@examples, hit.melody.name))
   claim every example in @examples {
     is_distance(@results.pattern, example.melody.notes, example.distance)
   }
@@ -136,7 +139,13 @@ pub fn Session.drop(edit self, name: Name) {
   }
 
   if not @examples.any(example => example.melody.name == name) { fail Rejection.not_selected }
+  spec was = @examples
   @examples.retain(example => example.melody.name != name)
+  prove every other: Name {
+    has_name(@examples, other) == (has_name(was, other) and other != name)
+  }
+
+  proof dropping_keeps_order(@results.hits, was, @examples, name)
   @controls = none
 }
 
