@@ -1,3 +1,6 @@
+import ./replies
+import ./sets { StimulusSet }
+
 fn rejection(line: Str) -> Rejection? {
   _ = parse(line) catch reason { return reason }
   none
@@ -29,4 +32,27 @@ test "a query is checked as it's read" {
   for count in ["0", "1001", "-1", "99999999999999999999"] {
     expect rejection("NEXT 1 {count}") == :bad_number
   }
+}
+
+test "a likeness and a version are checked as they're read" {
+  expect parse("CONTROLS 2 100 127")
+    == :choose_controls(2, Likeness { length_percent: 100, range_semitones: 127 })
+  expect rejection("CONTROLS 1 101 0") == :bad_number
+  expect rejection("CONTROLS 1 0 128") == :bad_number
+  expect rejection("CORPUS 1") == :bad_arguments
+  expect rejection("CORPUS @-1") == :bad_number
+  expect parse([0xff]) fails :unknown_command
+}
+
+test "a set's first line reads back as its query and version" (
+  query: Query,
+  version: Version,
+  likeness: Likeness,
+) {
+  recipe = replies.recipe(StimulusSet { version, query, likeness, pairs: [] })
+  expect parse(recipe.lines()[0]) == :search(query, version)
+}
+
+test "a melody's notes read back as they're shown" (notes: Notes) {
+  expect parse("LOAD a {replies.notes(notes)}") == :load(Melody { name: "a", notes })
 }

@@ -1,6 +1,6 @@
 import ./model
 import ./pattern { Mode }
-import ./samples { corpus_of, notes_of, pattern_of, SmallMelody, SmallPhrase }
+import ./samples { corpus_of, melody_of, notes_of, pattern_of, pitched, SmallMelody, SmallPhrase }
 
 // Reads a line as a client would, and checks it against the notes alone.
 test "a MATCH line shows a real passage, at the distance that it reports" (
@@ -41,4 +41,12 @@ test "a MATCH line shows a real passage, at the distance that it reports" (
   expect words[..4].join(" ") == "MATCH m0 distance={altered} passage={first}-{j}"
   expect model.distance(mode, same.map(pair => pair.0), same.map(pair => pair.1)) == 0
   expect model.distance(mode, phrase, melody) == altered
+}
+
+// In the short tunes above, an extra note is seldom part of the cheapest alignment.
+test "a MATCH line shows missing, extra and changed notes" {
+  pattern = pattern_of(:interval, 3, pitched([10, 11, 13, 17, 25, 41, 50, 70]))
+  results = search.search(pattern, [Frozen.of(melody_of("a", [11, 13, 99, 17, 25, 0, 50, 70]))])
+  expect matches(results, 0, 1)
+    == "MATCH a distance=3 passage=1-8 1- 2=11:1 3=13:1 +99:1 4=17:1 5=25:1 6~0:1 7=50:1 8=70:1\n"
 }
