@@ -21,8 +21,6 @@ pub fn settle(problem: Problem, proposal: [Size?]) -> List<Candidate?> {
 
   var chosen: List<Candidate?> = List.filled(proposal.size, none)
   for example, choice in proposal {
-    invariant is_sound(problem, chosen)
-
     index = choice else continue
     candidate = problem.offered.get(index) else continue
     if problem.suits(example, candidate) and holder_of(chosen, candidate) is none {

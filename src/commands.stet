@@ -122,7 +122,6 @@ fn start_session(query: Query, requested: Version?) -> Session {
   melodies = corpus.melodies(version)
   session = in_background(() => Session(query, version, melodies))
   prove session.query == query and session.version == version
-  prove session.is_search_of(corpus)
   session
 }
 

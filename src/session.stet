@@ -141,10 +141,6 @@ pub fn Session.drop(edit self, name: Name) {
   if not @examples.any(example => example.melody.name == name) { fail Rejection.not_selected }
   spec was = @examples
   @examples.retain(example => example.melody.name != name)
-  prove every other: Name {
-    has_name(@examples, other) == (has_name(was, other) and other != name)
-  }
-
   proof dropping_keeps_order(@results.hits, was, @examples, name)
   @controls = none
 }

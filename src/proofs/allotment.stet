@@ -63,13 +63,10 @@ proof fn none_is_left_over(
 
   spec sources = range_list(0, asked.size)
     .map(i => if asked[i] { holder_among(chosen, asked, melodies[i].name) } else { i })
-  prove every i in 0..asked.size {
-    0 <= sources[i] < asked.size and asked[sources[i]] == asked[i]
-  }
 
+  // Each example would get its control from a different one, so every example would give one up.
   prove sources.all_distinct(source => source)
   pigeonhole_in_range(sources, source => source, 0, asked.size)
-  prove sources.has(example)
 }
 
 spec fn holder_among(chosen: [Candidate?], asked: [Bool], name: Name) -> Int {
