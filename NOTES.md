@@ -18,6 +18,8 @@ SPEC.md leaves these open. Each is followed by what the server does today.
 5. Each of my examples has a control of its own, as near in length and range as I asked.
 6. My session sees one version of the corpus, whatever others load or remove, and my set records that version.
 7. Once I'm told that a melody or a set is saved, it's never lost or changed, and its version can be searched again.
+8. My examples are among my own matches. A request changes only what I asked it to, and one that's rejected leaves my sessions as they were.
+9. I'm told that there are too few controls only if there's no way to give each of my examples one.
 
 ## Other rules
 - A command in lower case isn't one. A line that isn't a command, or is over 256 KiB, gets an error and closes the connection. A blank line is ignored.

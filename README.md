@@ -86,8 +86,26 @@ On a full corpus, a search for 12 notes with 2 altered takes about a second or l
 - Transposing a phrase or scaling its durations gives the very same pattern, and a search is given nothing else of the phrase.
 - An alignment covers the whole phrase and its passage, the notes that it calls unaltered do agree, and its cost is the distance by which its melody is ranked. No alignment with that melody is cheaper.
 - Every melody given to a search is either a match within the tolerance, or has no such alignment at all. Matches are in order of distance.
-- In the set that a session commits, each example has the phrase, and each control lacks it and is as near in length and range as was asked. The set has the session's query and version.
+- A load adds just its melody to the latest version, and a removal takes out just the one named. Each is refused only for a name that's taken or missing, or a quota. No version has a name twice.
+- No command changes an earlier version, or changes or removes a committed set.
+- A session searches just the melodies of the version that it records, which is the one that was asked for. Its version, query and matches never change.
+- A session's examples are among its own matches, in their order. SELECT and DROP change just the names given. NEXT moves the cursor over just the matches that it has written out. CONTROLS leaves the examples and the cursor alone.
+- A request changes no session but the one that it names. One that's rejected, even as `busy`, changes none.
+- The search for controls gives up only if there's no way to give each example its own.
+- In the set that a session commits, each example has the phrase, and each control lacks it, is as near in length and range as was asked, and isn't used twice. The set has the session's query and version, and COMMIT saves no other.
 
-**Checked on every call:** no control is used twice in a set. It's proved that a set can't be made without passing that check. The store also refuses any change to an earlier version of the corpus or to a committed set.
+**Where the proofs stop:**
+- They begin at a parsed request, and don't cover the text of its reply.
+- They take the store's word for how its tables behave, and say nothing of the disk, or of running out of time or memory.
+- Those about versions rest on the corpus being well formed (`Corpus.is_valid`). A new corpus is, and every change keeps it so, but a data folder isn't checked for that when it's opened.
+- Most are about calls that don't panic. Nothing is assumed of the graph library's choice of controls, but it isn't proved to return one.
 
-**Only tested:** parsing requests and writing replies, which melodies belong to a version, the order of ties, that controls are found whenever they exist and are the nearest overall, and that confirmed writes survive crashes and races. Distances are also compared with a plain edit distance. test/full_corpus.py and slow/worst_search.py run the largest sizes.
+**Also checked at run time:** the store refuses any change to an earlier version or to a committed set.
+
+**Only tested:**
+- Parsing requests and writing replies, the order of ties, and the running count of notes for the quota.
+- That controls are the nearest overall, and that a refusal names the fewest examples.
+- That confirmed writes are saved, and survive crashes and races.
+- That late work gets `ERR busy`. slow/busy.py tries that on the built server.
+
+Distances are also compared with a plain edit distance, and whole studies with plain lists. test/full_corpus.py and slow/worst_search.py run the largest sizes.

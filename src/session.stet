@@ -34,6 +34,8 @@ pub type Session {
   claim if @controls is some(chosen) { are_controls_for(@examples, @results.value, chosen) }
   claim every method { @has_search_of(old self) }
 
+// ## What the claims mean
+
 pub spec fn Session.has_search_of(self, other: Session) -> Bool {
   @version == other.version and @query == other.query and @results == other.results
 }
@@ -64,6 +66,8 @@ pub spec fn are_controls_for(examples: [Hit], results: Results, chosen: Controls
         and chosen.likeness.allows(profile_of(examples[i].melody.value), profile_of(control.value))
     }
 }
+
+// ## The search and its cursor
 
 // `melodies` are those of the corpus at `version`. The session never looks at the corpus again.
 pub fn Session.new(query: Query, version: Version, melodies: [Frozen<Melody>]) -> Session {
