@@ -79,7 +79,7 @@ From each unaltered note to the next, the phrase and the passage have to move by
 | A session | 256 examples, and 1,000 matches in one NEXT |
 | Committed sets | 10,000 |
 
-On a full corpus, a search for 12 notes with 2 altered takes about a second or less, and the slowest possible search about 40 s. Work that isn't done 60 s after it starts gets `ERR busy`.
+On a full corpus, a search for 12 notes with 2 altered takes about a second or less, and the slowest possible search from 40 s to over a minute, depending on the machine. Showing all of its matches takes as long again. Work that isn't done 60 s after it starts gets `ERR busy`, so on a slow machine those two may be refused, and slow/worst_search.py then fails.
 
 ## How sure it is
 **Proved,** for every input:
