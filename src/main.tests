@@ -212,6 +212,21 @@ test "a match that wasn't selected, or a melody loaded since, is never a control
   })
 }
 
+test "a melody that's one changed note from having a contour isn't its control" {
+  with_server(() => {
+    _ = send("ann", "LOAD exact 60:1 60:1 62:1 55:1 55:1")
+    _ = send("ann", "LOAD slip 60:1 60:1 57:1 55:1 55:1")
+    _ = send("ann", "SEARCH contour 1 60:1 60:1 67:1 65:1 65:1")
+    expect send("ann", "SELECT 1 exact") == "OK examples=1"
+    expect rejection("ann", "CONTROLS 1 0 5") == "no_controls"
+    expect send("ann", "NEXT 1 9") == """
+      MATCH exact distance=0 passage=1-5 1=60:1 2=60:1 3=62:1 4=55:1 5=55:1
+      MATCH slip distance=1 passage=1-5 1=60:1 2=60:1 3~57:1 4=55:1 5=55:1
+      OK remaining=0
+      """
+  })
+}
+
 // ## Sets
 
 const jacques_set = """
