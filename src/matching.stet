@@ -6,7 +6,7 @@
 part proofs/matching
 
 import ./melody { Note }
-import ./pattern { motion, Pattern }
+import ./pattern { is_same_contour, motion, Pattern, Query }
 
 // A note of the phrase and a note of the melody, by their positions from 0.
 pub data Pair { phrase: Size, melody: Size }
@@ -59,6 +59,20 @@ pub spec fn needs_at_least(pattern: Pattern, notes: [Note], count: Int) -> Bool 
 
 pub spec fn lacks_phrase(pattern: Pattern, notes: [Note]) -> Bool {
   needs_at_least(pattern, notes, pattern.tolerance + 1)
+}
+
+// The size of a leap never decides a match by contour, whether it's the phrase's or the melody's.
+pub proof fn leaps_are_ignored(
+  query: Query,
+  other: Query,
+  notes: [Note],
+  others: [Note],
+  kept: [Pair],
+) {
+  require query.mode == :contour and other.mode == :contour
+  require is_same_contour(query.phrase, other.phrase) and is_same_contour(notes, others)
+
+  claim if is_match(Pattern(query), notes, kept) { is_match(Pattern(other), others, kept) }
 }
 
 // ## The search

@@ -1,6 +1,7 @@
+import sim
 import ./model
 import ./pattern { Mode, Tolerance }
-import ./samples { notes_of, pattern_of, pitched, SmallMelody, SmallPhrase, timed }
+import ./samples { notes_of, pattern_of, pitched, SmallMelody, SmallNote, SmallPhrase, timed }
 
 // Returns the positions in the melody of the kept notes, of which there are none if it doesn't
 // match.
@@ -50,5 +51,54 @@ test "a melody matches exactly when the model's distance is within the tolerance
   distance = model.distance(mode, wanted, notes)
   for tolerance in 0..phrase.size - 1 {
     expect kept_notes(mode, tolerance, wanted, notes).is_empty() == (distance > tolerance)
+  }
+}
+
+// ## Tunes that are known to have the phrase
+
+// Returns other notes that have the same intervals, contour or rhythm.
+fn restated(mode: Mode, notes: [Note]) -> List<Note> {
+  var pitch = 64, others = List<Note>()
+  for i, note in notes {
+    if i > 0 {
+      step = note.pitch - notes[i - 1].pitch
+      pitch += if mode is :interval { step } else { step.sign() * (1 + Sim.below(5)) }
+    }
+
+    others.push(Note {
+      pitch,
+      ticks: if mode is :rhythm { note.ticks * 2 } else { 1 + Sim.below(4) },
+    })
+  }
+
+  others
+}
+
+type Alteration = change(at: u8, to: SmallNote) | remove(at: u8) | add(at: u8, note: SmallNote)
+type Alterations = List<Alteration> where it.size <= 3
+type LongerPhrase = List<SmallNote> where 8 <= it.size <= 9
+
+fn altered(take notes: List<Note>, alterations: [Alteration]) -> List<Note> {
+  for alteration in alterations {
+    match alteration {
+      :change(at, note) => notes[at % notes.size] = notes_of([note])[0]
+      :remove(at) => _ = notes.remove(at % notes.size)
+      :add(at, note) => notes.insert(at % notes.size, notes_of([note])[0])
+    }
+  }
+
+  notes
+}
+
+// This knows nothing of how notes are compared, so it checks the rule as well as the search.
+test "a tune and one with a few notes altered find each other, however they're restated" (
+  phrase: LongerPhrase,
+  alterations: Alterations,
+) {
+  for mode in Mode.all {
+    original = restated(mode, notes_of(phrase))
+    variant = restated(mode, altered(notes_of(phrase), alterations))
+    expect kept_notes(mode, alterations.size, original, variant) != []
+    expect kept_notes(mode, alterations.size, variant, original) != []
   }
 }

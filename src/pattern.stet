@@ -93,3 +93,11 @@ pub proof fn key_and_tempo_are_ignored(query: Query, other: Query, shift: Int, u
     restating_keeps_motion(mode, notes[a], notes[b], others[a], others[b], shift, up, down)
   }
 }
+
+// Whether the two go up, go down and repeat a pitch at the same places.
+pub spec fn is_same_contour(notes: [Note], others: [Note]) -> Bool {
+  notes.size == others.size and every i in 0..notes.size - 1 {
+    (notes[i].pitch < notes[i + 1].pitch) == (others[i].pitch < others[i + 1].pitch)
+      and (notes[i].pitch > notes[i + 1].pitch) == (others[i].pitch > others[i + 1].pitch)
+  }
+}
