@@ -7,6 +7,8 @@ SPEC.md leaves these open. Each is followed by what the server does today.
 - **What makes two controls the same?** Their name. A tune that's loaded under two names counts as two melodies.
 - **Does a cursor list every occurrence of a phrase?** No, only each melody's closest passage, since it's melodies that are selected.
 - **What's an altered note?** One that's changed, missing or extra. It counts once, even though a wrong pitch spoils two intervals.
+- **When is a contour within the tolerance?** When that many altered notes turn some tune with the phrase's contour into some tune with the passage's, even if a note has to go between two semitones. A stricter rule would find fewer matches, but allow controls that are that close to having the contour.
+- **What should become of sets that were committed under the stricter rule,** before 2027-01-08? They're left as they are. If one's search is by contour, with a tolerance above 0, its controls may have the phrase. To check, send the set's SEARCH line and SELECT each control, which should get `not_a_match`.
 - **What's a melody's length?** Its number of notes. Durations have no common unit, so playing times can't be compared.
 - **Who may do what?** Anyone who can reach the port may do everything.
 

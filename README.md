@@ -68,7 +68,7 @@ An alignment goes through the phrase and a passage note by note, counting from 1
 | `4-` | The fourth note is missing. | 1 |
 | `+65:2` | The passage has an extra note. | 1 |
 
-From each unaltered note to the next, the phrase and the passage have to move by the same number of semitones (`interval`), in the same direction (`contour`), or by exactly the same ratio of durations (`rhythm`). A melody's distance is the cost of its cheapest alignment.
+From each unaltered note to the next, the phrase and the passage have to move by the same number of semitones (`interval`), in the same direction (`contour`), or by exactly the same ratio of durations (`rhythm`). A contour has no sizes of leaps, so if either of them both rises and falls on the way, any direction will do. A melody's distance is the cost of its cheapest alignment.
 
 ### Limits
 | | At most |
@@ -84,6 +84,7 @@ On a full corpus, a search for 12 notes with 2 altered takes about a second or l
 ## How sure it is
 **Proved,** for every input:
 - Transposing a phrase or scaling its durations gives the very same pattern, and a search is given nothing else of the phrase.
+- The size of a leap, in the phrase or in the melody, never decides a match by contour.
 - An alignment covers the whole phrase and its passage, the notes that it calls unaltered do agree, and its cost is the distance by which its melody is ranked. No alignment with that melody is cheaper.
 - Every melody given to a search is either a match within the tolerance, or has no such alignment at all. Matches are in order of distance.
 - A load adds just its melody to the latest version, and a removal takes out just the one named. Each is refused only for a name that's taken or missing, or a quota. No version has a name twice.

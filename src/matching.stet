@@ -1,12 +1,12 @@
 // Finds the passage of a melody that's closest to a phrase.
 //
 // A match pairs some of the phrase's notes with some of the melody's, in order. These are the kept
-// notes, and from each to the next, the phrase and the melody have to make the same motion. The
+// notes, and from each to the next, the phrase's motion has to agree with the melody's. The
 // rest are altered. Since a motion reaches over the altered notes, one wrong note counts just once.
 part proofs/matching
 
 import ./melody { Note }
-import ./pattern { is_same_contour, motion, Pattern, Query }
+import ./pattern { agree, is_same_contour, motion, Pattern, Query }
 
 // A note of the phrase and a note of the melody, by their positions from 0.
 pub data Pair { phrase: Size, melody: Size }
@@ -21,8 +21,10 @@ pub spec fn can_follow(pattern: Pattern, notes: [Note], from: Pair, to: Pair) ->
   from.phrase < to.phrase
     and from.melody < to.melody
     and is_inside(pattern, notes, to)
-    and motion(pattern.mode, notes[from.melody], notes[to.melody])
-      == pattern.motions[from.phrase][to.phrase]
+    and agree(
+      motion(pattern.mode, notes, from.melody, to.melody),
+      pattern.motions[from.phrase][to.phrase],
+    )
 }
 
 pub spec fn is_match(pattern: Pattern, notes: [Note], kept: [Pair]) -> Bool {
@@ -135,11 +137,11 @@ fn extend(pattern: Pattern, notes: [Note], edit grid: Grid, from: Pair) {
     invariant is_sound(pattern, notes, grid)
       and only_improves_below(pattern, notes, old grid, grid, from.phrase)
 
-    heard = motion(pattern.mode, notes[from.melody], notes[column])
+    heard = motion(pattern.mode, notes, from.melody, column)
     for row in from.phrase + 1..min(from.phrase + reach + 1, pattern.size()) {
       (phrase_back, melody_back) = (row - from.phrase, column - from.melody)
       offer = cost + max(phrase_back, melody_back) - 1
-      if heard == pattern.motions[from.phrase][row] and offer < grid[row][column].cost {
+      if agree(heard, pattern.motions[from.phrase][row]) and offer < grid[row][column].cost {
         grid[row][column] = Cell {
           cost: u8(offer),
           phrase_back: u8(phrase_back),

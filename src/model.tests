@@ -41,28 +41,45 @@ fn edit_distance(phrase: [Note], melody: [Note], agree: fn(Note, Note) -> Bool) 
 
 fn contour_distance(phrase: [Note], melody: [Note]) -> Int {
   var best = phrase.size
-  for start in 0..melody.size {
-    best = min(best, try_every_edit(phrase, melody[start..], none, best))
+  for i in 0..phrase.size {
+    for j in 0..melody.size {
+      best = min(best, i + edits_after_first(phrase[i..], melody[j..]))
+    }
   }
 
   best
 }
 
-// `last` is the pitches of the latest unaltered note, in the phrase and in the melody. It gives up
-// at `limit` edits.
-fn try_every_edit(phrase: [Note], melody: [Note], last: (Int, Int)?, limit: Int) -> Int {
-  if phrase.is_empty() or melody.is_empty() or limit == 0 { return min(phrase.size, limit) }
-
-  var best = 1
-    + [
-      try_every_edit(phrase[1..], melody[1..], last, limit - 1),
-      try_every_edit(phrase[1..], melody, last, limit - 1),
-      try_every_edit(phrase, melody[1..], last, limit - 1),
-    ].sorted()[0]
-  (p, m) = (Int(phrase[0].pitch), Int(melody[0].pitch))
-  if last is none or (last is some((p0, m0)) and (p - p0).sign() == (m - m0).sign()) {
-    best = min(best, try_every_edit(phrase[1..], melody[1..], (p, m), limit))
+// The first note of each is unaltered. This tries every pair of notes as the next that is.
+fn edits_after_first(phrase: [Note], melody: [Note]) -> Int {
+  var best = phrase.size - 1
+  for i in 1..phrase.size {
+    for j in 1..melody.size {
+      edits = max(i, j) - 1
+      if edits < best and moves_alike(:contour, phrase[..i + 1], melody[..j + 1]) {
+        best = min(best, edits + edits_after_first(phrase[i..], melody[j..]))
+      }
+    }
   }
 
   best
+}
+
+// Whether the first and last notes of each can be left unaltered, if those between them aren't.
+pub fn moves_alike(mode: Mode, phrase: [Note], melody: [Note]) -> Bool {
+  if mode is :contour { return endings(phrase).has_any(endings(melody)) }
+  distance(mode, [phrase[0], phrase[phrase.size - 1]], [melody[0], melody[melody.size - 1]]) == 0
+}
+
+// Returns whether a tune of this contour can end below its first note (-1), on it or above it.
+fn endings(notes: [Note]) -> Set<Int> {
+  var sides = Set.of([0])
+  for i in 1..notes.size {
+    step = (notes[i].pitch - notes[i - 1].pitch).sign()
+    if step != 0 {
+      sides = if sides.has(-step) { Set.of([-1, 0, 1]) } else { Set.of([step]) }
+    }
+  }
+
+  sides
 }

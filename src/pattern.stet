@@ -18,14 +18,38 @@ pub data Query { mode: Mode, tolerance: Tolerance, phrase: Phrase }
 // by this and rounded down, they're still different.
 const ratio_scale = max_ticks * max_ticks
 
+// The motion of a contour that both rises and falls. With other leaps it could end higher, lower or
+// level, so it agrees with every motion. No interval, direction or ratio has this value.
+const turn = -128
+
 // Returns the step from one note to a later one, as a number that has only what the mode compares.
-pub fn motion(mode: Mode, from: Note, to: Note) -> Int {
+pub fn motion(mode: Mode, notes: [Note], from: Size, to: Size) -> Int {
+  require max(from, to) < notes.size
+  claim never panics
+
   match mode {
-    :interval => to.pitch - from.pitch
-    :contour => (to.pitch - from.pitch).sign()
-    :rhythm => to.ticks * ratio_scale / from.ticks
+    :interval => notes[to].pitch - notes[from].pitch
+    :contour => direction(notes, from, to)
+    :rhythm => notes[to].ticks * ratio_scale / notes[from].ticks
   }
 }
+
+fn direction(notes: [Note], from: Size, to: Size) -> Int {
+  require max(from, to) < notes.size
+  spec up = rises(notes, from, to)
+  spec down = falls(notes, from, to)
+  claim result == if up and down { turn } else { Int(up) - Int(down) }
+
+  var has_risen = false, has_fallen = false
+  for i in from..to {
+    if notes[i].pitch < notes[i + 1].pitch { has_risen = true }
+    if notes[i].pitch > notes[i + 1].pitch { has_fallen = true }
+  }
+
+  if has_risen and has_fallen { turn } else { Int(has_risen) - Int(has_fallen) }
+}
+
+pub fn agree(one: Int, other: Int) -> Bool { one == other or one == turn or other == turn }
 
 // `motions[a][b]` is the motion from the phrase's note a to its note b. A search is given only a
 // Pattern, so it can't depend on anything else about the query.
@@ -42,12 +66,15 @@ pub fn Pattern.new(query: Query) -> Pattern {
   claim result.size() == query.phrase.size
   claim every a in 0..query.phrase.size {
     every b in 0..query.phrase.size {
-      result.motions[a][b] == motion(query.mode, query.phrase[a], query.phrase[b])
+      result.motions[a][b] == motion(query.mode, query.phrase, a, b)
     }
   }
 
   Query { mode, tolerance, phrase } = query
-  motions = phrase.map(from => phrase.map(to => motion(mode, from, to)))
+  motions = List.filled_by(
+    phrase.size,
+    from => List.filled_by(phrase.size, to => motion(mode, phrase, from, to)),
+  )
   Pattern { mode, tolerance, motions }
 }
 
@@ -56,16 +83,30 @@ pub fn Pattern.size(self) -> Size { @motions.size }
 
 // ## What's proved
 
-// Two motions are equal exactly when a musician would say so.
-pub proof fn motions_are_exact(a: Note, b: Note, c: Note, d: Note) {
-  claim (motion(:interval, a, b) == motion(:interval, c, d))
-    == (c.pitch - a.pitch == d.pitch - b.pitch)
-  claim (motion(:contour, a, b) == motion(:contour, c, d))
-    == ((a.pitch < b.pitch) == (c.pitch < d.pitch) and (a.pitch > b.pitch) == (c.pitch > d.pitch))
-  claim (motion(:rhythm, a, b) == motion(:rhythm, c, d)) == (b.ticks * c.ticks == d.ticks * a.ticks)
+// Two motions agree exactly when a musician would say so.
+pub proof fn motions_are_exact(notes: [Note], a: Size, b: Size, others: [Note], c: Size, d: Size) {
+  require max(a, b) < notes.size and max(c, d) < others.size
 
-  ratios_keep_their_order(b.ticks, a.ticks, d.ticks, c.ticks)
-  ratios_keep_their_order(d.ticks, c.ticks, b.ticks, a.ticks)
+  claim agree(motion(:interval, notes, a, b), motion(:interval, others, c, d))
+    == (others[c].pitch - notes[a].pitch == others[d].pitch - notes[b].pitch)
+  claim agree(motion(:rhythm, notes, a, b), motion(:rhythm, others, c, d))
+    == (notes[b].ticks * others[c].ticks == others[d].ticks * notes[a].ticks)
+
+  spec one = (rises(notes, a, b), falls(notes, a, b))
+  spec other = (rises(others, c, d), falls(others, c, d))
+  claim agree(motion(:contour, notes, a, b), motion(:contour, others, c, d))
+    == (one == other or one == (true, true) or other == (true, true))
+
+  ratios_keep_their_order(notes[b].ticks, notes[a].ticks, others[d].ticks, others[c].ticks)
+  ratios_keep_their_order(others[d].ticks, others[c].ticks, notes[b].ticks, notes[a].ticks)
+}
+
+spec fn rises(notes: [Note], from: Int, to: Int) -> Bool {
+  any i in from..to { notes[i].pitch < notes[i + 1].pitch }
+}
+
+spec fn falls(notes: [Note], from: Int, to: Int) -> Bool {
+  any i in from..to { notes[i].pitch > notes[i + 1].pitch }
 }
 
 // Whether `other` is `note` raised by `shift` semitones, with its duration scaled by `up / down`.
@@ -86,11 +127,9 @@ pub proof fn key_and_tempo_are_ignored(query: Query, other: Query, shift: Int, u
 
   spec (mode, notes, others) = (query.mode, query.phrase, other.phrase)
   prove every a in 0..notes.size {
-    every b in 0..notes.size {
-      motion(mode, others[a], others[b]) == motion(mode, notes[a], notes[b])
-    }
+    every b in 0..notes.size { motion(mode, others, a, b) == motion(mode, notes, a, b) }
   } by {
-    restating_keeps_motion(mode, notes[a], notes[b], others[a], others[b], shift, up, down)
+    restating_keeps_ratio(notes[a], notes[b], others[a], others[b], shift, up, down)
   }
 }
 

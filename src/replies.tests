@@ -15,7 +15,7 @@ test "a MATCH line shows a real passage, at the distance that it reports" (
   line = matches(results, 0, 1)
   words = line.words().list()
   first = words[3].trim_prefix("passage=").cut('-').0.to_int() else panic("no passage")
-  var i = 0, j = first - 1, same = List<(Note, Note)>()
+  var i = 0, j = first - 1, same = List<(Int, Int)>()
   for step in words[4..] {
     if step == "{i + 1}-" {
       i += 1
@@ -25,7 +25,11 @@ test "a MATCH line shows a real passage, at the distance that it reports" (
     heard = "{melody[j].pitch}:{melody[j].ticks}"
     if step != "+{heard}" {
       if step == "{i + 1}={heard}" {
-        same.push((phrase[i], melody[j]))
+        if same.last() is some((last_i, last_j)) {
+          expect model.moves_alike(mode, phrase[last_i..i + 1], melody[last_j..j + 1])
+        }
+
+        same.push((i, j))
       } else {
         expect step == "{i + 1}~{heard}"
       }
@@ -39,7 +43,6 @@ test "a MATCH line shows a real passage, at the distance that it reports" (
   altered = words[4..].size - same.size
   expect i == phrase.size
   expect words[..4].join(" ") == "MATCH m0 distance={altered} passage={first}-{j}"
-  expect model.distance(mode, same.map(pair => pair.0), same.map(pair => pair.1)) == 0
   expect model.distance(mode, phrase, melody) == altered
 }
 

@@ -22,7 +22,7 @@ spec fn is_explained(pattern: Pattern, notes: [Note], grid: Grid, row: Int, colu
   cell.cost <= row
     and from_row >= 0
     and 0 <= from_column < column
-    and motion(pattern.mode, notes[from_column], notes[column]) == pattern.motions[from_row][row]
+    and agree(motion(pattern.mode, notes, from_column, column), pattern.motions[from_row][row])
     and grid[from_row][from_column].cost + max(cell.phrase_back, cell.melody_back) - 1 <= cell.cost
 }
 

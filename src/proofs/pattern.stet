@@ -15,22 +15,14 @@ proof fn ratios_keep_their_order(p: Ticks, q: Ticks, r: Ticks, s: Ticks) {
   if p * s < r * q { prove (rounded + 1) * s * q <= r * ratio_scale * q }
 }
 
-proof fn restating_keeps_motion(
-  mode: Mode,
-  a: Note,
-  b: Note,
-  c: Note,
-  d: Note,
-  shift: Int,
-  up: Int,
-  down: Int,
-) {
+proof fn restating_keeps_ratio(a: Note, b: Note, c: Note, d: Note, shift: Int, up: Int, down: Int) {
   require is_restated(a, c, shift, up, down), is_restated(b, d, shift, up, down)
 
-  claim motion(mode, c, d) == motion(mode, a, b)
+  claim d.ticks * ratio_scale / c.ticks == b.ticks * ratio_scale / a.ticks
 
   // Both sides, times `down`, come to b.ticks * a.ticks * up.
   prove b.ticks * c.ticks == d.ticks * a.ticks
 
-  motions_are_exact(a, b, c, d)
+  ratios_keep_their_order(b.ticks, a.ticks, d.ticks, c.ticks)
+  ratios_keep_their_order(d.ticks, c.ticks, b.ticks, a.ticks)
 }
