@@ -37,6 +37,17 @@ test "a line that's too long is rejected" {
   })
 }
 
+// A search takes no time in a test, so a slow disk stands in for one.
+test "a reply doesn't wait for a slow request that was sent after its own" {
+  with_server(() => {
+    expect send("ann", "LOAD a 60:1") == "OK version=1"
+    set_disk_fault(:slow(2s))
+    expect write_bytes("ann", "MELODY a\nLOAD b 60:1\n", 1s).bytes() == "OK 60:1\n"
+    expect write_bytes("ann", "", 10s).bytes() == "OK version=2\n"
+    set_disk_fault(:ok)
+  })
+}
+
 // ## The corpus
 
 test "a load makes a new version, unless it repeats one" {
