@@ -75,7 +75,7 @@ From each unaltered note to the next, the phrase and the passage have to move by
 |-|-|
 | The corpus, counting removed melodies | 100,000 melodies and 5,000,000 notes, with 10,000 in one melody |
 | A phrase | 64 notes, of which 8 may be altered. Two have to be left unaltered |
-| A connection | 8 open sessions, and 2 hours of silence |
+| A connection | 8 open sessions, 2 hours of silence, and 80 MiB of requests sent before their replies are read |
 | A session | 256 examples, and 1,000 matches in one NEXT |
 | Committed sets | 10,000 |
 

@@ -11,6 +11,9 @@ import ./rejection { Rejection }
 
 const max_line_size = 256 << 10  // This is about twice what the longest melody needs.
 
+// A script may send a whole corpus before it reads a reply, and the largest takes 74 MB.
+const max_sent_ahead = 80 << 20
+
 pub const options: listener.Options = listener.Options {
   idle_timeout: 2h,  // Sessions end with their connection, and choosing examples takes a while.
   request_read_timeout: 30s,
@@ -30,7 +33,7 @@ pub fn handle_connection(edit connection: listener.Connection) {
     reply = commands.run(edit desk, protocol.parse(line)) catch e {
       match e {
         // The client may be speaking another protocol, so its later lines mustn't run as commands.
-        Rejection(:unknown_command) => return connection.send("{error_line(:unknown_command)}\n")
+        Rejection(:unknown_command) => return send(edit connection, error_line(:unknown_command))
         Rejection(reason) => error_line(reason)
         NoControls(left) => "{error_line(:no_controls)} {left.examples.join(" ")}"
         error.Error(failure) => {
@@ -40,8 +43,12 @@ pub fn handle_connection(edit connection: listener.Connection) {
       }
     }
 
-    connection.send("{reply}\n")
+    send(edit connection, reply)
   }
+}
+
+fn send(edit connection: listener.Connection, reply: Str) {
+  connection.send_while_reading("{reply}\n", max_sent_ahead)
 }
 
 pub fn send_goodbye(socket: net.Conn, reason: listener.EndReason) {
