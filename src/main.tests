@@ -37,6 +37,15 @@ test "a line that's too long is rejected" {
   })
 }
 
+test "a name that isn't UTF-8 is only a bad name, and the sessions stay open" {
+  with_server(() => {
+    expect send("ann", search_jacques) == "OK session=1 version=0 matches=0"
+    latin1 = concat(["SELECT 1 fr", [0xe8], "re\n"])
+    expect write_bytes("ann", latin1, 1s).bytes().starts_with("ERR bad_name ")
+    expect send("ann", "NEXT 1 1") == "OK remaining=0"
+  })
+}
+
 // A search takes no time in a test, so a slow disk stands in for one.
 test "a reply doesn't wait for a slow request that was sent after its own" {
   with_server(() => {
