@@ -24,7 +24,7 @@ pub type Request =
   | list_sets
 
 pub fn parse(line: [u8]) -> Request {
-  text = line.utf8() else fail Rejection.unknown_command
+  text = line.utf8_lossy()
   words = text.words().list()
   match words[..] {
     ["LOAD", name, ..] => :load(Melody { name: parse_name(name), notes: parse_melody(words[2..]) })
