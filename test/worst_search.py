@@ -1,21 +1,16 @@
 #!/usr/bin/env python3
 """Runs the slowest search there is, in which every note of a full corpus matches every note of the
 longest phrase. Other clients have to be served meanwhile, and a shutdown mustn't wait for it.
-
-It takes over a minute. Set PROGRAM to the built server's path.
 """
-import os
 import sys
-import tempfile
 import time
 
 sys.dont_write_bytecode = True
-sys.path.insert(0, os.path.join(os.path.dirname(__file__), "..", "test"))
 from harness import Client, server
 
 SEARCH = "SEARCH rhythm 8" + " 60:1" * 64
 
-with tempfile.TemporaryDirectory() as folder, server(f"{folder}/data") as (process, port):
+with server("data") as (process, port):
     ann, bo = Client(port), Client(port)
     for i in range(500):
         ann.expect(f"LOAD drone-{i}" + " 60:1" * 10_000, "OK")
