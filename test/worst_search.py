@@ -1,31 +1,55 @@
 #!/usr/bin/env python3
-"""Runs the slowest search there is, in which every note of a full corpus matches every note of the
-longest phrase. Other clients have to be served meanwhile, and a shutdown mustn't wait for it.
+"""Searches full corpora for the longest phrase at the largest tolerance, in every mode. Each search
+has to take under half of the server's time limit, and so does showing its matches. Other clients
+have to be served meanwhile, and a shutdown mustn't wait for searches.
 """
+import random
 import sys
 import time
+from concurrent.futures import ThreadPoolExecutor
 
 sys.dont_write_bytecode = True
 from harness import Client, server
 
-SEARCH = "SEARCH rhythm 8" + " 60:1" * 64
+MELODIES, MAX_SECONDS = 500, 30
+rng = random.Random(1)
 
-with server("data") as (process, port):
-    ann, bo = Client(port), Client(port)
-    for i in range(500):
-        ann.expect(f"LOAD drone-{i}" + " 60:1" * 10_000, "OK")
+# Nearly every note of a drone matches every note of its phrase, but only at the end do they all.
+# Noise has as many different intervals and ratios as it can.
+TUNES = {
+    "drone": ["60:1"] * 9_999 + ["61:2"],
+    "noise": [f"{rng.randint(0, 127)}:{rng.randint(1, 1_000_000)}" for _ in range(50)] * 200,
+}
 
+
+def expect_in_time(client, request, ending):
     began = time.monotonic()
-    ann.send(SEARCH)
-    time.sleep(1)
-    bo.expect("CORPUS", "OK version=500 melodies=500")
-    bo.expect("SEARCH interval 0 60:1 61:1", "OK session=1 version=500 matches=0")
-    assert time.monotonic() - began < 5, "another client was held up"
-    assert ann.receive() == ["OK session=1 version=500 matches=500"]
-    print(f"the search took {time.monotonic() - began:.0f} s")
-    assert len(ann.expect("NEXT 1 1000", "OK remaining=0")) == 500
+    lines = client.expect(request, ending)
+    seconds = time.monotonic() - began
+    assert seconds < MAX_SECONDS, f"{request[:30]} took {seconds:.0f} s"
+    return lines
 
-    ann.send(SEARCH)
-    time.sleep(1)
-    process.terminate()
-    assert process.wait(10) == 0, "the server didn't stop cleanly"
+
+for name, notes in TUNES.items():
+    with server(name) as (process, port), ThreadPoolExecutor(1) as pool:
+        ann, bo = Client(port), Client(port)
+        for i in range(MELODIES):
+            ann.expect(f"LOAD {name}-{i} {' '.join(notes)}", "OK")
+
+        for session, mode in enumerate(["interval", "contour", "rhythm"], 1):
+            search = f"SEARCH {mode} 8 {' '.join(notes[-64:])}"
+            found = f"OK session={session} version={MELODIES} matches={MELODIES}"
+            searching = pool.submit(expect_in_time, ann, search, found)
+            time.sleep(0.05)
+            bo.expect("CORPUS", f"OK version={MELODIES} melodies={MELODIES}")
+            quick = f"SEARCH @1 {mode} 0 {notes[0]} {notes[1]}"
+            bo.expect(quick, f"OK session={session} version=1 matches=1")
+            assert not searching.done(), "another client was held up"
+            searching.result()
+
+        assert len(expect_in_time(ann, "NEXT 2 1000", "OK remaining=0")) == MELODIES
+
+        ann.send("\n".join(f"{search}\nCLOSE {session}" for session in range(4, 100)))
+        time.sleep(0.05)
+        process.terminate()
+        assert process.wait(10) == 0, "the server didn't stop cleanly"
