@@ -79,7 +79,7 @@ From each unaltered note to the next, the phrase and the passage have to move by
 | A session | 256 examples, and 1,000 matches in one NEXT |
 | Committed sets | 10,000 |
 
-On a full corpus, a search for 12 notes with 2 altered takes about a second or less, and the slowest possible search from 40 s to over a minute, depending on the machine. Showing all of its matches takes as long again. Work that isn't done 60 s after it starts gets `ERR busy`, so on a slow machine those two may be refused, and slow/worst_search.py then fails.
+On a full corpus, a search with 2 altered notes takes under a second, and one with 8 takes 3 to 5 s, whatever the phrase. Showing all of its matches takes as long again. Work that isn't done within 60 s, as when many clients search at once, gets `ERR busy`.
 
 ## How sure it is
 **Proved,** for every input:
@@ -109,4 +109,4 @@ On a full corpus, a search for 12 notes with 2 altered takes about a second or l
 - That confirmed writes are saved, and survive crashes and races.
 - That late work gets `ERR busy`. slow/busy.py tries that on the built server.
 
-Distances are also compared with a plain edit distance, and whole studies with plain lists. test/full_corpus.py and slow/worst_search.py run the largest sizes.
+Distances are also compared with a plain edit distance, and whole studies with plain lists. The scripts in test/ run the largest sizes.

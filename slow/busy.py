@@ -14,7 +14,7 @@ sys.dont_write_bytecode = True
 sys.path.insert(0, os.path.join(os.path.dirname(__file__), "..", "test"))
 from harness import Client, server
 
-DRONES = 60  # Searching these, or aligning them, takes a few seconds.
+DRONES = 499  # Searching these, or aligning them, takes a few seconds.
 SEARCH = "SEARCH contour 8" + " 60:1" * 64
 
 with tempfile.TemporaryDirectory() as folder, server(f"{folder}/data") as (process, port):
@@ -30,7 +30,7 @@ with tempfile.TemporaryDirectory() as folder, server(f"{folder}/data") as (proce
 
     ann.send("NEXT 1 1000")
     bo.send(SEARCH)
-    time.sleep(0.5)
+    time.sleep(0.2)
     process.send_signal(signal.SIGSTOP)
     time.sleep(61)
     process.send_signal(signal.SIGCONT)

@@ -1,3 +1,4 @@
+import ./matcher { Matcher }
 import ./matching { closest_match }
 import ./melody { Pitch }
 import ./model
@@ -7,7 +8,7 @@ import ./samples { notes_of, pattern_of, pitched, SmallMelody, SmallPhrase }
 // Returns where the passage starts, and a character for each step.
 fn sketch(phrase: [Pitch], melody: [Pitch]) -> Text {
   (pattern, notes) = (pattern_of(:interval, 2, pitched(phrase)), pitched(melody))
-  alignment = align(pattern, notes, closest_match(pattern, notes) else return "no match")
+  alignment = align(pattern, notes, closest_match(Matcher(pattern), notes) else return "no match")
   signs = alignment.steps.map(step => match step {
     :same(_) => "="
     :changed(_) => "~"
@@ -40,7 +41,7 @@ test "an alignment's distance is the model's" (
 ) {
   (wanted, notes) = (notes_of(phrase), notes_of(melody))
   pattern = pattern_of(mode, phrase.size - 2, wanted)
-  if closest_match(pattern, notes) is some(kept) {
+  if closest_match(Matcher(pattern), notes) is some(kept) {
     expect align(pattern, notes, kept).distance() == model.distance(mode, wanted, notes)
   }
 }

@@ -5,8 +5,9 @@
 // rest are altered. Since a motion reaches over the altered notes, one wrong note counts just once.
 part proofs/matching
 
+import ./matcher { are_arrivals, Matcher, NoteSet, NoteSets }
 import ./melody { Note }
-import ./pattern { agree, is_same_contour, motion, Pattern, Query }
+import ./pattern { agree, is_same_contour, max_tolerance, motion, Pattern, Query, Tolerance }
 
 // A note of the phrase and a note of the melody, by their positions from 0.
 pub data Pair { phrase: Size, melody: Size }
@@ -79,16 +80,14 @@ pub proof fn leaps_are_ignored(
 
 // ## The search
 
-// The cheapest known way to reach a kept pair. `cost` is the number of notes altered before it, and
-// the other fields say how far back the previous kept pair is. They're 0 if there's none.
-type Cell { cost: u8, phrase_back: u8 = 0, melody_back: u8 = 0 }
-
-// There's a row for each note of the phrase, with a cell for each note of the melody.
-type Grid = List<List<Cell>>
+// A grid has an item for each note of the melody. `grid[note][cost]` holds the phrase's notes that
+// can be kept with that one, with at most `cost` notes altered before them.
+type Grid = List<NoteSets>
 
 // Returns the kept pairs of the match that alters the fewest notes, or none if that's over the
 // tolerance. Of equally close ones, it's the one whose last kept note comes first in the melody.
-pub fn closest_match(pattern: Pattern, notes: [Note]) -> List<Pair>? {
+pub fn closest_match(matcher: Matcher, notes: [Note]) -> List<Pair>? {
+  spec pattern = matcher.pattern
   claim if result is none { lacks_phrase(pattern, notes) }
   claim if result is some(kept) {
     is_match(pattern, notes, kept)
@@ -96,100 +95,192 @@ pub fn closest_match(pattern: Pattern, notes: [Note]) -> List<Pair>? {
       and needs_at_least(pattern, notes, altered_count(pattern.size(), kept))
   }
 
-  grid = fill_grid(pattern, notes)
-  (last, total) = best_ending(pattern, notes, grid)
+  grid = fill_grid(matcher, notes)
+  (last, total) = best_ending(matcher.pattern, notes, grid)
   proof no_match_beats_the_endings(pattern, notes, grid, total)
-  trace_back(pattern, notes, grid, try last)
+  trace_back(matcher.pattern, notes, grid, try last, total)
 }
 
-// Only the cells within the tolerance are extended, and in most melodies those soon run out.
-fn fill_grid(pattern: Pattern, notes: [Note]) -> Grid {
-  claim is_sound(pattern, notes, result)
-    and is_extended_before(pattern, notes, result, pattern.size(), 0)
+fn fill_grid(matcher: Matcher, notes: [Note]) -> Grid {
+  claim is_filled(matcher.pattern, notes, result)
 
-  // Any pair can be the first that's kept, if the phrase's earlier notes are all altered.
-  var grid = List.filled_by(pattern.size(), row => List.filled(notes.size, Cell { cost: u8(row) }))
-  for row in 0..pattern.size() {
-    for column in 0..notes.size {
-      invariant is_sound(pattern, notes, grid)
-        and is_extended_before(pattern, notes, grid, row, column)
+  var grid: Grid = []
+  for at in 0..notes.size {
+    invariant grid.size == at and is_exact(matcher.pattern, notes, grid)
 
-      if grid[row][column].cost <= pattern.tolerance {
-        extend(pattern, notes, edit grid, Pair { phrase: row, melody: column })
-      }
-    }
+    grid.push(next_sets(matcher, notes, grid))
   }
 
   grid
 }
 
-// Offers `from` as the previous kept pair to each pair that could follow it within the tolerance.
-fn extend(pattern: Pattern, notes: [Note], edit grid: Grid, from: Pair) {
-  proved require is_sound(pattern, notes, grid) and is_inside(pattern, notes, from)
-  proved require cost_at(grid, from) <= pattern.tolerance
-  claim is_sound(pattern, notes, grid)
-    and only_improves_below(pattern, notes, old grid, grid, from.phrase)
-  claim is_extended(pattern, notes, grid, from, notes.size, 0)
-
-  cost = Int(grid[from.phrase][from.melody].cost)
-  reach = pattern.tolerance - cost + 1
-  for column in from.melody + 1..min(from.melody + reach + 1, notes.size) {
-    invariant is_sound(pattern, notes, grid)
-      and only_improves_below(pattern, notes, old grid, grid, from.phrase)
-
-    heard = motion(pattern.mode, notes, from.melody, column)
-    for row in from.phrase + 1..min(from.phrase + reach + 1, pattern.size()) {
-      (phrase_back, melody_back) = (row - from.phrase, column - from.melody)
-      offer = cost + max(phrase_back, melody_back) - 1
-      if agree(heard, pattern.motions[from.phrase][row]) and offer < grid[row][column].cost {
-        grid[row][column] = Cell {
-          cost: u8(offer),
-          phrase_back: u8(phrase_back),
-          melody_back: u8(melody_back),
-        }
-      }
+// Returns the grid's item for the first note that it doesn't have yet.
+fn next_sets(matcher: Matcher, notes: [Note], grid: [NoteSets]) -> NoteSets {
+  spec pattern = matcher.pattern
+  proved require grid.size < notes.size
+  claim every cost in 0..pattern.tolerance + 1 {
+    every row in 0..pattern.motions.size {
+      has_bit(result[cost], row)
+        == can_reach(pattern, notes, grid, Pair { phrase: row, melody: grid.size }, cost)
     }
   }
+
+  Pattern { mode, tolerance, .. } = matcher.pattern
+  var sets = openings
+  proof openings_are_the_first_notes()
+  for gap in 0..min(tolerance + 1, grid.size) {
+    invariant every cost in 0..tolerance + 1 {
+      every row in 0..pattern.motions.size {
+        has_bit(sets[cost], row)
+          == (row <= cost or any from: Pair {
+            from.melody >= grid.size - gap
+              and leads_to(
+                pattern,
+                notes,
+                grid,
+                from,
+                Pair { phrase: row, melody: grid.size },
+                cost,
+              )
+          })
+      }
+    }
+
+    earlier = grid.size - gap - 1
+    arrivals = matcher.arrivals(motion(mode, notes, earlier, grid.size))
+    proof bits_follow_the_pairs(pattern, notes, grid, gap, arrivals)
+    add_followers(edit sets, grid[earlier], arrivals, gap, tolerance)
+  }
+
+  sets
+}
+
+// Any pair can be the first that's kept, if the phrase's earlier notes are all altered.
+const openings: NoteSets = [0x1, 0x3, 0x7, 0xf, 0x1f, 0x3f, 0x7f, 0xff, 0x1ff]
+
+// Adds the pairs that can follow those of an earlier note, over `melody_gap` notes of the melody.
+fn add_followers(
+  edit sets: NoteSets,
+  earlier: NoteSets,
+  arrivals: NoteSets,
+  melody_gap: Tolerance,
+  tolerance: Tolerance,
+) {
+  claim has_followers(old sets, sets, earlier, arrivals, melody_gap, tolerance, tolerance + 1)
+
+  for phrase_gap in 0..tolerance + 1 {
+    invariant has_followers(old sets, sets, earlier, arrivals, melody_gap, tolerance, phrase_gap)
+
+    altered = max(phrase_gap, melody_gap)
+    spec was = sets
+    for cost in altered..tolerance + 1 {
+      invariant every other in 0..tolerance + 1 {
+        every row in 0..64 {
+          has_bit(sets[other], row)
+            == (has_bit(was[other], row)
+              or (other < cost and follows(earlier, arrivals, phrase_gap, melody_gap, row, other)))
+        }
+      }
+
+      proof bits_of_a_step(
+        sets[cost],
+        earlier[cost - altered],
+        phrase_gap + 1,
+        arrivals[phrase_gap],
+      )
+      sets[cost] |= (earlier[cost - altered] <<% (phrase_gap + 1)) & arrivals[phrase_gap]
+    }
+  }
+}
+
+inline fn has_pair(grid: [NoteSets], pair: Pair, cost: Int) -> Bool {
+  cost >= 0 and (grid[pair.melody][cost] >> pair.phrase) & 1 == 1
 }
 
 // Returns the last kept pair of the closest match and the number of notes that it alters, or else
 // none and one more than the tolerance.
-fn best_ending(pattern: Pattern, notes: [Note], grid: Grid) -> (Pair?, Int) {
-  proved require has_shape(pattern, notes, grid)
-  claim result.1 <= pattern.tolerance + 1
-    and endings_cost_at_least(pattern, grid, notes.size, result.1)
-  claim is_ending(pattern, notes, grid, result.0, result.1)
+fn best_ending(pattern: Pattern, notes: [Note], grid: [NoteSets]) -> (Pair?, Int) {
+  proved require grid.size == notes.size
+  claim endings_cost_at_least(pattern, notes, grid, result.1)
+  claim if result.0 is some(last) {
+    result.1 <= pattern.tolerance and is_ending(pattern, notes, grid, last, result.1)
+  } else {
+    result.1 == pattern.tolerance + 1
+  }
 
-  var best: Pair? = none, best_total = pattern.tolerance + 1
-  for column in 0..notes.size {
-    for row in pattern.size() - 1 - pattern.tolerance..pattern.size() {
-      total = grid[row][column].cost + (pattern.size() - 1 - row)
-      if total < best_total {
-        best = Pair { phrase: row, melody: column }
-        best_total = total
+  for total in 0..pattern.tolerance + 1 {
+    for at in 0..notes.size {
+      for cost in 0..total + 1 {
+        last = Pair { phrase: pattern.size() - 1 - (total - cost), melody: at }
+        if has_pair(grid, last, cost) { return (last, total) }
       }
     }
   }
 
-  (best, best_total)
+  (none, pattern.tolerance + 1)
 }
 
-fn trace_back(pattern: Pattern, notes: [Note], grid: Grid, last: Pair) -> List<Pair> {
-  proved require is_sound(pattern, notes, grid) and is_inside(pattern, notes, last)
-  claim is_match(pattern, notes, result)
-  claim altered_count(pattern.size(), result) <= total_at(pattern, grid, last.phrase, last.melody)
+fn trace_back(
+  pattern: Pattern,
+  notes: [Note],
+  grid: [NoteSets],
+  last: Pair,
+  total: Int,
+) -> List<Pair> {
+  proved require is_filled(pattern, notes, grid)
+  proved require total <= pattern.tolerance and is_ending(pattern, notes, grid, last, total)
+  claim is_match(pattern, notes, result) and altered_count(pattern.size(), result) <= total
 
-  var kept: List<Pair> = [last]
-  loop {
-    invariant cost_at(grid, kept[0]) + altered_after_first(pattern.size(), kept)
-      <= total_at(pattern, grid, last.phrase, last.melody)
+  var kept: List<Pair> = [last], cost = total - (pattern.size() - 1 - last.phrase)
+  while kept[0].phrase > cost {
+    invariant is_match(pattern, notes, kept) and cost <= total and is_in(grid, kept[0], cost)
+    invariant cost + altered_after_first(pattern.size(), kept) == total
 
-    first = kept[0]
-    cell = grid[first.phrase][first.melody]
-    if cell.phrase_back == 0 { return kept }
-    kept.insert(0, Pair {
-      phrase: first.phrase - cell.phrase_back,
-      melody: first.melody - cell.melody_back,
-    })
+    (from, from_cost) = step_back(pattern, notes, grid, kept[0], cost)
+    kept.insert(0, from)
+    cost = from_cost
   }
+
+  kept
+}
+
+// Returns a pair that put `to` in the grid, and that pair's cost.
+fn step_back(
+  pattern: Pattern,
+  notes: [Note],
+  grid: [NoteSets],
+  to: Pair,
+  cost: Tolerance,
+) -> (Pair, Int) {
+  proved require grid.size == notes.size and is_inside(pattern, notes, to)
+  proved require any from: Pair { leads_to(pattern, notes, grid, from, to, cost) }
+  claim leads_to(pattern, notes, grid, result.0, to, cost)
+    and result.1 == cost - altered_between(result.0, to)
+  claim never panics
+
+  for phrase in max(to.phrase - cost - 1, 0)..to.phrase {
+    invariant every from: Pair {
+      from.phrase >= phrase or not leads_to(pattern, notes, grid, from, to, cost)
+    }
+
+    for melody in max(to.melody - cost - 1, 0)..to.melody {
+      invariant every from: Pair {
+        from.phrase != phrase
+          or from.melody >= melody
+          or not leads_to(pattern, notes, grid, from, to, cost)
+      }
+
+      from = Pair { phrase, melody }
+      from_cost = cost + 1 - max(to.phrase - phrase, to.melody - melody)
+      if has_pair(grid, from, from_cost)
+          and agree(
+            motion(pattern.mode, notes, melody, to.melody),
+            pattern.motions[phrase][to.phrase],
+          ) {
+        return (from, from_cost)
+      }
+    }
+  }
+
+  panic("a pair in the grid starts a match or follows another")
 }

@@ -6,7 +6,7 @@ import ./samples { notes_of, pattern_of, pitched, SmallMelody, SmallNote, SmallP
 // Returns the positions in the melody of the kept notes, of which there are none if it doesn't
 // match.
 fn kept_notes(mode: Mode, tolerance: Tolerance, phrase: [Note], notes: [Note]) -> List<Int> {
-  kept = closest_match(pattern_of(mode, tolerance, phrase), notes) else return []
+  kept = closest_match(Matcher(pattern_of(mode, tolerance, phrase)), notes) else return []
   kept.map(pair => Int(pair.melody))
 }
 

@@ -20,7 +20,7 @@ const ratio_scale = max_ticks * max_ticks
 
 // The motion of a contour that both rises and falls. With other leaps it could end higher, lower or
 // level, so it agrees with every motion. No interval, direction or ratio has this value.
-const turn = -128
+pub const turn = -128
 
 // Returns the step from one note to a later one, as a number that has only what the mode compares.
 pub fn motion(mode: Mode, notes: [Note], from: Size, to: Size) -> Int {

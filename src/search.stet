@@ -1,5 +1,6 @@
 // Divides a corpus into the melodies that have a phrase and those that lack it.
 import ./alignment { align, Alignment, is_alignment }
+import ./matcher { Matcher }
 import ./matching { closest_match, lacks_phrase, needs_at_least }
 import ./melody { Melody, Note }
 import ./pattern { Pattern }
@@ -33,9 +34,10 @@ pub fn search(pattern: Pattern, melodies: [Frozen<Melody>]) -> Results {
   claim every hit in result.hits { melodies.has(hit.melody) }
   claim every other in result.others { melodies.has(other) }
 
+  matcher = Matcher(pattern)
   var hits = List<Hit>(), others = List<Frozen<Melody>>()
   for melody in melodies {
-    if closest_passage(pattern, melody.notes) is some(passage) {
+    if closest_passage(matcher, melody.notes) is some(passage) {
       hits.push(Hit { melody, distance: passage.distance() })
     } else {
       others.push(melody)
@@ -52,16 +54,17 @@ pub fn Results.passage(self, rank: Size) -> Alignment {
   claim result.distance() == @hits[rank].distance
   claim is_alignment(@pattern, @hits[rank].melody.notes, result)
 
-  closest_passage(@pattern, @hits[rank].melody.notes) else panic("a hit has a passage")
+  closest_passage(Matcher(@pattern), @hits[rank].melody.notes) else panic("a hit has a passage")
 }
 
-fn closest_passage(pattern: Pattern, notes: [Note]) -> Alignment? {
+fn closest_passage(matcher: Matcher, notes: [Note]) -> Alignment? {
+  spec pattern = matcher.pattern
   claim if result is some(passage) {
     is_distance(pattern, notes, passage.distance()) and is_alignment(pattern, notes, passage)
   } else {
     lacks_phrase(pattern, notes)
   }
 
-  kept = try closest_match(pattern, notes)
-  align(pattern, notes, kept)
+  kept = try closest_match(matcher, notes)
+  align(matcher.pattern, notes, kept)
 }

@@ -1,122 +1,175 @@
-// Why the search is right. Each cell's cost is reached by a real chain of kept pairs (`is_sound`),
-// and no chain within the tolerance reaches it for less (`is_extended_before`).
+// Why the search is right. The grid has a pair at some cost exactly if a match can start there, or
+// get there from another pair in the grid.
 part of matching
 
-spec fn has_shape(pattern: Pattern, notes: [Note], grid: Grid) -> Bool {
-  grid.size == pattern.motions.size and every row in 0..grid.size { grid[row].size == notes.size }
+spec fn can_reach(pattern: Pattern, notes: [Note], grid: [NoteSets], to: Pair, cost: Int) -> Bool {
+  to.phrase <= cost or any from: Pair { leads_to(pattern, notes, grid, from, to, cost) }
 }
 
-spec fn cost_at(grid: Grid, pair: Pair) -> Int { grid[pair.phrase][pair.melody].cost }
-
-// The cost of a match whose last kept pair is this cell.
-spec fn total_at(pattern: Pattern, grid: Grid, row: Int, column: Int) -> Int {
-  grid[row][column].cost + pattern.motions.size - 1 - row
-}
-
-// The cell either starts a match, or follows the cell that it points to.
-spec fn is_explained(pattern: Pattern, notes: [Note], grid: Grid, row: Int, column: Int) -> Bool {
-  cell = grid[row][column]
-  if cell.phrase_back == 0 { return cell.cost == row }
-
-  (from_row, from_column) = (row - cell.phrase_back, column - cell.melody_back)
-  cell.cost <= row
-    and from_row >= 0
-    and 0 <= from_column < column
-    and agree(motion(pattern.mode, notes, from_column, column), pattern.motions[from_row][row])
-    and grid[from_row][from_column].cost + max(cell.phrase_back, cell.melody_back) - 1 <= cell.cost
-}
-
-spec fn is_sound(pattern: Pattern, notes: [Note], grid: Grid) -> Bool {
-  has_shape(pattern, notes, grid) and every row in 0..grid.size {
-    every column in 0..notes.size { is_explained(pattern, notes, grid, row, column) }
-  }
-}
-
-// No cost has gone up, and those down to `last_row` haven't changed.
-spec fn only_improves_below(
+spec fn leads_to(
   pattern: Pattern,
   notes: [Note],
-  before: Grid,
-  after: Grid,
-  last_row: Int,
-) -> Bool {
-  every row in 0..pattern.motions.size {
-    every column in 0..notes.size {
-      after[row][column].cost <= before[row][column].cost
-        and (row > last_row or after[row][column].cost == before[row][column].cost)
-    }
-  }
-}
-
-// `from` has been offered to each pair in the columns before `column`, and in that one above `row`.
-spec fn is_extended(
-  pattern: Pattern,
-  notes: [Note],
-  grid: Grid,
+  grid: [NoteSets],
   from: Pair,
-  column: Int,
-  row: Int,
+  to: Pair,
+  cost: Int,
 ) -> Bool {
-  every to: Pair {
-    if can_follow(pattern, notes, from, to)
-        and (to.melody < column or (to.melody == column and to.phrase < row))
-        and cost_at(grid, from) + altered_between(from, to) <= pattern.tolerance {
-      cost_at(grid, to) <= cost_at(grid, from) + altered_between(from, to)
+  can_follow(pattern, notes, from, to) and is_in(grid, from, cost - altered_between(from, to))
+}
+
+spec fn is_in(grid: [NoteSets], pair: Pair, cost: Int) -> Bool {
+  pair.melody < grid.size
+    and 0 <= cost <= max_tolerance
+    and has_bit(grid[pair.melody][cost], pair.phrase)
+}
+
+// The grid is right as far as it goes.
+spec fn is_exact(pattern: Pattern, notes: [Note], grid: [NoteSets]) -> Bool {
+  grid.size <= notes.size and every pair: Pair {
+    every cost in 0..pattern.tolerance + 1 {
+      if pair.phrase < pattern.motions.size and pair.melody < grid.size {
+        is_in(grid, pair, cost) == can_reach(pattern, notes, grid, pair, cost)
+      }
     }
   }
 }
 
-// Each cell above `row`, or in it and before `column`, has been offered to all that can follow it.
-spec fn is_extended_before(
+spec fn is_filled(pattern: Pattern, notes: [Note], grid: [NoteSets]) -> Bool {
+  grid.size == notes.size and is_exact(pattern, notes, grid)
+}
+
+// Whether the grid has this as the last kept pair of a match that alters `total` notes.
+spec fn is_ending(
   pattern: Pattern,
   notes: [Note],
-  grid: Grid,
-  row: Int,
-  column: Int,
+  grid: [NoteSets],
+  last: Pair,
+  total: Int,
 ) -> Bool {
-  every from: Pair {
-    if is_inside(pattern, notes, from)
-        and (from.phrase < row or (from.phrase == row and from.melody < column)) {
-      is_extended(pattern, notes, grid, from, notes.size, 0)
-    }
+  is_inside(pattern, notes, last)
+    and is_in(grid, last, total - (pattern.motions.size - 1 - last.phrase))
+}
+
+spec fn endings_cost_at_least(
+  pattern: Pattern,
+  notes: [Note],
+  grid: [NoteSets],
+  total: Int,
+) -> Bool {
+  every last: Pair {
+    every less in 0..total { not is_ending(pattern, notes, grid, last, less) }
   }
 }
 
-spec fn endings_cost_at_least(pattern: Pattern, grid: Grid, columns: Int, total: Int) -> Bool {
-  every row in 0..pattern.motions.size {
-    every column in 0..columns { total_at(pattern, grid, row, column) >= total }
-  }
-}
-
-spec fn is_ending(pattern: Pattern, notes: [Note], grid: Grid, last: Pair?, total: Int) -> Bool {
-  pair = last else return total == pattern.tolerance + 1
-  is_inside(pattern, notes, pair)
-    and total <= pattern.tolerance
-    and total == total_at(pattern, grid, pair.phrase, pair.melody)
-}
-
-proof fn no_match_beats_the_endings(pattern: Pattern, notes: [Note], grid: Grid, total: Int) {
-  require is_sound(pattern, notes, grid),
-    is_extended_before(pattern, notes, grid, pattern.size(), 0)
-  require total <= pattern.tolerance + 1, endings_cost_at_least(pattern, grid, notes.size, total)
+proof fn no_match_beats_the_endings(pattern: Pattern, notes: [Note], grid: [NoteSets], total: Int) {
+  require is_filled(pattern, notes, grid)
+  require total <= pattern.tolerance + 1, endings_cost_at_least(pattern, notes, grid, total)
 
   claim needs_at_least(pattern, notes, total)
 
   prove every kept: List<Pair> {
     if is_match(pattern, notes, kept) { altered_count(pattern.size(), kept) >= total }
   } by {
-    follow_the_match(pattern, notes, grid, total, kept)
+    follow_the_match(pattern, notes, grid, total, kept, kept[0].phrase)
   }
 }
 
-proof fn follow_the_match(pattern: Pattern, notes: [Note], grid: Grid, total: Int, kept: [Pair]) {
-  require has_shape(pattern, notes, grid),
-    is_extended_before(pattern, notes, grid, pattern.size(), 0)
-  require total <= pattern.tolerance + 1, endings_cost_at_least(pattern, grid, notes.size, total)
+proof fn follow_the_match(
+  pattern: Pattern,
+  notes: [Note],
+  grid: [NoteSets],
+  total: Int,
+  kept: [Pair],
+  cost: Int,
+) {
+  require is_filled(pattern, notes, grid)
+  require total <= pattern.tolerance + 1, endings_cost_at_least(pattern, notes, grid, total)
   require is_match(pattern, notes, kept)
+  require cost > pattern.tolerance or is_in(grid, kept[0], cost)
 
-  claim altered_after_first(pattern.size(), kept) >= 0
-  claim cost_at(grid, kept[0]) + altered_after_first(pattern.size(), kept) >= total
+  claim cost + altered_after_first(pattern.size(), kept) >= total
 
-  if kept.size > 1 { follow_the_match(pattern, notes, grid, total, kept[1..]) }
+  if kept.size > 1 {
+    spec next_cost = cost + altered_between(kept[0], kept[1])
+    prove next_cost > pattern.tolerance
+      or leads_to(pattern, notes, grid, kept[0], kept[1], next_cost)
+    follow_the_match(pattern, notes, grid, total, kept[1..], next_cost)
+  }
+}
+
+// ## The grid's bits
+
+// Whether the phrase's note `row` follows one in `earlier`, over these gaps and at this cost.
+spec fn follows(
+  earlier: NoteSets,
+  arrivals: NoteSets,
+  phrase_gap: Int,
+  melody_gap: Int,
+  row: Int,
+  cost: Int,
+) -> Bool {
+  altered = max(phrase_gap, melody_gap)
+  altered <= cost
+    and has_bit(earlier[cost - altered], row - phrase_gap - 1)
+    and has_bit(arrivals[phrase_gap], row)
+}
+
+// Whether `now` is `was`, with the notes added that follow over fewer than `gaps` of the phrase's.
+spec fn has_followers(
+  was: NoteSets,
+  now: NoteSets,
+  earlier: NoteSets,
+  arrivals: NoteSets,
+  melody_gap: Int,
+  tolerance: Int,
+  gaps: Int,
+) -> Bool {
+  every cost in 0..tolerance + 1 {
+    every row in 0..64 {
+      has_bit(now[cost], row)
+        == (has_bit(was[cost], row) or any phrase_gap in 0..gaps {
+          follows(earlier, arrivals, phrase_gap, melody_gap, row, cost)
+        })
+    }
+  }
+}
+
+proof fn bits_follow_the_pairs(
+  pattern: Pattern,
+  notes: [Note],
+  grid: [NoteSets],
+  gap: Size,
+  arrivals: NoteSets,
+) {
+  require gap < grid.size < notes.size
+
+  spec earlier = grid.size - gap - 1
+
+  require are_arrivals(pattern, motion(pattern.mode, notes, earlier, grid.size), arrivals)
+
+  claim every cost in 0..pattern.tolerance + 1 {
+    every row in 0..pattern.motions.size {
+      every phrase_gap in 0..pattern.tolerance + 1 {
+        if follows(grid[earlier], arrivals, phrase_gap, gap, row, cost) {
+          from = Pair { phrase: row - phrase_gap - 1, melody: earlier }
+          leads_to(pattern, notes, grid, from, Pair { phrase: row, melody: grid.size }, cost)
+        }
+      }
+    }
+  }
+}
+
+proof fn bits_of_a_step(set: NoteSet, earlier: NoteSet, shift: Int, arrivals: NoteSet) {
+  require 0 <= shift < 64
+
+  claim every row in 0..64 {
+    has_bit(set | ((earlier <<% shift) & arrivals), row)
+      == (has_bit(set, row) or (has_bit(earlier, row - shift) and has_bit(arrivals, row)))
+  }
+}
+
+proof fn openings_are_the_first_notes() {
+  claim every cost in 0..max_tolerance + 1 {
+    every row in 0..64 { has_bit(openings[cost], row) == (row <= cost) }
+  }
 }
