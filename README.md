@@ -90,7 +90,8 @@ On a full corpus, a search with 2 altered notes takes under a second, and one wi
 - A load adds just its melody to the latest version, and a removal takes out just the one named. Each is refused only for a name that's taken or missing, or a quota. No version has a name twice.
 - No command changes an earlier version, or changes or removes a committed set.
 - A session searches just the melodies of the version that it records, which is the one that was asked for. Its version, query and matches never change.
-- A session's examples are among its own matches, in their order. SELECT and DROP change just the names given. NEXT moves the cursor over just the matches that it has written out. CONTROLS leaves the examples and the cursor alone.
+- A session's examples are among its own matches, in their order. SELECT and DROP change just the names given. NEXT moves the cursor over just the matches that it hands over to be written out. CONTROLS leaves the examples and the cursor alone.
+- A LOAD, REMOVE or COMMIT that succeeds has made its edit, a SEARCH has opened a session, and a CLOSE has closed one.
 - A request changes no session but the one that it names. One that's rejected, even as `busy`, changes none.
 - The search for controls gives up only if there's no way to give each example its own.
 - In the set that a session commits, each example has the phrase, and each control lacks it, is as near in length and range as was asked, and isn't used twice. The set has the session's query and version, and COMMIT saves no other.

@@ -53,6 +53,17 @@ pub fn run(edit desk: Desk, request: Request) -> Text {
       and set == made
   }
 
+  // A request that succeeds has been carried out.
+  claim if succeeds and request is :load(_) { Corpus.load returned _ }
+  claim if succeeds and request is :remove(_) { Corpus.remove returned _ }
+  claim if succeeds and request is :commit(_, _) { Sets.commit returned _ }
+  claim if succeeds and request is :close(number) { desk.opened(number) is none }
+  claim if succeeds and request is :search(_, _) {
+    any number: Int {
+      (old desk).opened(number) is none and desk.opened(number) is not none
+    }
+  }
+
   match request {
     :load(melody) => state.change(draft => {
       draft.corpus.load(melody)
