@@ -3,14 +3,16 @@
 ## Open questions
 SPEC.md leaves these open. Each is followed by what the server does today.
 
-- **Is "no control is used twice" about one set, or all of them?** One set. Two studies may share a control.
-- **What makes two controls the same?** Their name. A tune that's loaded under two names counts as two melodies.
+- **Is "no control is used twice" about one set, or all of them?** One set. Two studies may share a control. Otherwise a set's controls would depend on other sets, and it couldn't be made again from its version.
+- **What makes two controls the same?** Their name. A tune that's loaded under two names counts as two melodies, so one set can have it as two controls. Going by the notes would stop that, and needs a ruling on copies in another key or tempo.
 - **Does a cursor list every occurrence of a phrase?** No, only each melody's closest passage, since it's melodies that are selected.
 - **What's an altered note?** One that's changed, missing or extra. It counts once, even though a wrong pitch spoils two intervals.
 - **When is a contour within the tolerance?** When that many altered notes turn some tune with the phrase's contour into some tune with the passage's, even if a note has to go between two semitones. A stricter rule would find fewer matches, but allow controls that are that close to having the contour.
 - **What should become of sets that were committed under the stricter rule,** before 2027-01-08? They're left as they are. If one's search is by contour, with a tolerance above 0, its controls may have the phrase. To check, send the set's SEARCH line and SELECT each control, which should get `not_a_match`.
 - **What's a melody's length?** Its number of notes. Durations have no common unit, so playing times can't be compared.
 - **Who may do what?** Anyone who can reach the port may do everything.
+- **Should a client's share of the server be limited?** It isn't. A search runs on after its client has left, since one that has only stopped sending still wants its reply. So a hundred of the largest searches hold up others' for about a minute. A limit for each address would also apply to a whole laboratory behind one.
+- **Should room ever be given back?** It isn't. Removed melodies and committed sets count toward their quotas for good, so a full corpus can't even be corrected. Freeing room would mean giving up old versions or sets.
 
 ## Rules that always hold
 1. Transposing my phrase, or scaling all its durations alike, never changes my matches.

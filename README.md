@@ -79,7 +79,7 @@ From each unaltered note to the next, the phrase and the passage have to move by
 | A session | 256 examples, and 1,000 matches in one NEXT |
 | Committed sets | 10,000 |
 
-On a full corpus, a search with 2 altered notes takes under a second, and one with 8 takes 3 to 5 s, whatever the phrase. Showing all of its matches takes as long again. Work that isn't done within 60 s, as when many clients search at once, gets `ERR busy`.
+On a full corpus, a search with 2 altered notes takes under a second, and one with 8 takes 3 to 5 s, whatever the phrase. Showing all of its matches takes as long again. Work that isn't done 60 s after it starts, as when many clients search at once, gets `ERR busy`.
 
 ## How sure it is
 **Proved,** for every input:
