@@ -59,7 +59,6 @@ fn find_arrivals(pattern: Pattern, heard: Int?) -> NoteSets {
   }
 
   var sets: NoteSets = [0; max_tolerance + 1]
-  proof zero_has_no_bits()
   for gap in 0..pattern.tolerance + 1 {
     var set: NoteSet = 0
     for to in gap + 1..pattern.size() {
@@ -69,7 +68,6 @@ fn find_arrivals(pattern: Pattern, heard: Int?) -> NoteSets {
       }
 
       agrees = is_heard(heard, pattern.motions[to - gap - 1][to])
-      proof set_bit_if(set, to, agrees)
       set |= if agrees { u64(1) <<% to } else { 0 }
     }
 

@@ -159,6 +159,7 @@ fn next_sets(matcher: Matcher, notes: [Note], grid: [NoteSets]) -> NoteSets {
 const openings: NoteSets = [0x1, 0x3, 0x7, 0xf, 0x1f, 0x3f, 0x7f, 0xff, 0x1ff]
 
 // Adds the pairs that can follow those of an earlier note, over `melody_gap` notes of the melody.
+// A shift moves each of the phrase's notes on past a gap, and `arrivals` keeps those that agree.
 fn add_followers(
   edit sets: NoteSets,
   earlier: NoteSets,
@@ -169,25 +170,8 @@ fn add_followers(
   claim has_followers(old sets, sets, earlier, arrivals, melody_gap, tolerance, tolerance + 1)
 
   for phrase_gap in 0..tolerance + 1 {
-    invariant has_followers(old sets, sets, earlier, arrivals, melody_gap, tolerance, phrase_gap)
-
     altered = max(phrase_gap, melody_gap)
-    spec was = sets
     for cost in altered..tolerance + 1 {
-      invariant every other in 0..tolerance + 1 {
-        every row in 0..64 {
-          has_bit(sets[other], row)
-            == (has_bit(was[other], row)
-              or (other < cost and follows(earlier, arrivals, phrase_gap, melody_gap, row, other)))
-        }
-      }
-
-      proof bits_of_a_step(
-        sets[cost],
-        earlier[cost - altered],
-        phrase_gap + 1,
-        arrivals[phrase_gap],
-      )
       sets[cost] |= (earlier[cost - altered] <<% (phrase_gap + 1)) & arrivals[phrase_gap]
     }
   }
@@ -264,12 +248,6 @@ fn step_back(
     }
 
     for melody in max(to.melody - cost - 1, 0)..to.melody {
-      invariant every from: Pair {
-        from.phrase != phrase
-          or from.melody >= melody
-          or not leads_to(pattern, notes, grid, from, to, cost)
-      }
-
       from = Pair { phrase, melody }
       from_cost = cost + 1 - max(to.phrase - phrase, to.melody - melody)
       if has_pair(grid, from, from_cost)

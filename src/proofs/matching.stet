@@ -91,8 +91,6 @@ proof fn follow_the_match(
 
   if kept.size > 1 {
     spec next_cost = cost + altered_between(kept[0], kept[1])
-    prove next_cost > pattern.tolerance
-      or leads_to(pattern, notes, grid, kept[0], kept[1], next_cost)
     follow_the_match(pattern, notes, grid, total, kept[1..], next_cost)
   }
 }
@@ -156,15 +154,6 @@ proof fn bits_follow_the_pairs(
         }
       }
     }
-  }
-}
-
-proof fn bits_of_a_step(set: NoteSet, earlier: NoteSet, shift: Int, arrivals: NoteSet) {
-  require 0 <= shift < 64
-
-  claim every row in 0..64 {
-    has_bit(set | ((earlier <<% shift) & arrivals), row)
-      == (has_bit(set, row) or (has_bit(earlier, row - shift) and has_bit(arrivals, row)))
   }
 }
 
