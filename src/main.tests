@@ -247,6 +247,82 @@ test "a melody that's one changed note from having a contour isn't its control" 
   })
 }
 
+// ## Copies
+
+const search_rise = "SEARCH interval 0 60:1 62:1 64:1"
+
+// Sends requests that should all succeed.
+fn send_all(connection: Str, requests: [Str]) {
+  for request in requests { expect send(connection, request).starts_with("OK") }
+}
+
+// Ann's session 1 has both matches as its examples. `a` is only `z`, higher and slower.
+fn select_with_copies() {
+  send_all("ann", [
+    "LOAD e1 60:1 62:1 64:1",
+    "LOAD e2 65:2 67:2 69:1",
+    "LOAD z 64:2 62:2 60:4",
+    "LOAD a 69:3 67:3 65:6",
+    search_rise,
+    "SELECT 1 e1 e2",
+  ])
+}
+
+// Returns the names of the controls that Ann is given, in alphabetical order.
+fn controls_from(request: Str) -> Text {
+  reply = send("ann", request)
+  var names = List<Text>()
+  for line in reply.lines() {
+    if line.words().list() is ["PAIR", _, control, ..] { names.push(control) }
+  }
+
+  expect reply.ends_with("OK pairs={names.size}")
+  names.sorted().join(" ")
+}
+
+test "a tune that's loaded twice is one control, under the name that came first" {
+  with_server(() => {
+    select_with_copies()
+    expect rejection("ann", "CONTROLS 1 0 0") == "no_controls"
+    expect send("ann", "CONTROLS 1 0 0").cut(':').1 is some(" e1" | " e2")
+    expect rejection("ann", "COMMIT 1 first") == "controls_needed"
+    send_all("ann", ["DROP 1 e2"])
+    expect send("ann", "CONTROLS 1 0 0")
+      == "PAIR e1 z distance=0 lengths=3,3 ranges=4,4\nOK pairs=1"
+
+    // A tune that's further away is taken instead of the copy.
+    send_all("ann", ["LOAD wide 65:1 62:1 60:1", search_rise, "SELECT 2 e1 e2"])
+    expect controls_from("CONTROLS 2 0 1") == "wide z"
+
+    // The same pitches in another rhythm are another tune.
+    send_all("ann", ["LOAD held 64:2 62:2 60:5", search_rise, "SELECT 3 e1 e2"])
+    expect controls_from("CONTROLS 3 0 0") == "held z"
+
+    // The name is that of the first copy in the session's version.
+    send_all("ann", ["REMOVE z", search_rise, "SELECT 4 e1 e2"])
+    expect controls_from("CONTROLS 4 0 0") == "a held"
+    expect controls_from("CONTROLS 3 0 0") == "held z"
+
+    // Examples may be copies, and two sets may share a control.
+    send_all("ann", ["LOAD e3 72:5 74:5 76:5"])
+    expect send("ann", search_rise) == "OK session=5 version=8 matches=3"
+    expect send("ann", "SELECT 5 e1 e3") == "OK examples=2"
+    expect controls_from("CONTROLS 5 0 0") == "a held"
+    expect send("ann", "COMMIT 4 one") == "OK version=7 pairs=2"
+    expect send("ann", "COMMIT 5 two") == "OK version=8 pairs=2"
+
+    // Nearly the same rhythm isn't the same.
+    send_all("ann", [
+      "LOAD n1 64:999999 62:1000000 60:1000000",
+      "LOAD n2 64:999998 62:999999 60:999999",
+      "LOAD e4 50:1 52:3 54:1",
+      search_rise,
+      "SELECT 6 e1 e2 e3 e4",
+    ])
+    expect controls_from("CONTROLS 6 0 0") == "a held n1 n2"
+  })
+}
+
 // ## Sets
 
 const jacques_set = """
