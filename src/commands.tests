@@ -1,7 +1,7 @@
 // These tests run requests on a real store, without a connection.
 import system { FakeDisk, FakeEnv }
 import ./controls { NoControls }
-import ./melody { Pitch }
+import ./melody { Note, Pitch }
 import ./model
 import ./protocol
 import ./samples { pitched }
@@ -62,10 +62,11 @@ test "a request that's rejected as busy leaves the cursor and the controls, and 
 
 // ## A study, against plain lists
 
-type Title = a | b | c | d | e
-type Tune = exact | near | flat | wide | short
+type Title = a | b | c | d | e | f
+type Tune = exact | near | flat | wide | short | low
 
-// Two tunes have the phrase. Of the rest, only `flat` is within 0% and 4 semitones of those.
+// Two tunes have the phrase. Of the rest, only `flat` and its copy `low` are within 0% and 4
+// semitones of those.
 fn pitches(tune: Tune) -> List<Pitch> {
   match tune {
     :exact => [50, 52, 54, 50]
@@ -73,13 +74,16 @@ fn pitches(tune: Tune) -> List<Pitch> {
     :flat => [60, 60, 60, 60]
     :wide => [60, 70, 80, 90]
     :short => [60, 60]
+    :low => [40, 40, 40, 40]
   }
 }
 
 data Row { title: Title, tune: Tune }
 
+fn Row.notes(self) -> List<Note> { pitched(pitches(@tune)) }
+
 fn Row.distance(self) -> Int {
-  model.distance(:interval, pitched([60, 62, 64, 60]), pitched(pitches(@tune)))
+  model.distance(:interval, pitched([60, 62, 64, 60]), @notes())
 }
 
 type Action =
@@ -186,9 +190,11 @@ fn Study.set_examples(edit self, examples: [Row]) {
 fn Study.ask_for_controls(edit self, edit desk: Desk, is_strict: Bool) {
   likeness = if is_strict { "0 4" } else { "100 127" }
   reply = ask(edit desk, "CONTROLS {@session} {likeness}")
+  rows = @versions[@version]
   var unused = Set.of(
-    @versions[@version]
-      .filter(row => row.distance() > 1 and (row.tune is :flat or not is_strict))
+    rows
+      .filter(row => row.distance() > 1 and (row.tune is :flat | :low or not is_strict))
+      .filter(row => rows.first_where(it => model.are_copies(it.notes(), row.notes())) == row)
       .map(row => "{row.title}")
   )
   if @examples.is_empty() {

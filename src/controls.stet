@@ -2,6 +2,7 @@
 import graph
 import ./allotment { Candidate, Problem }
 import ./melody { has_distinct_names, max_notes, Melody, Name }
+import ./tune { has_distinct_tunes, is_first_copy }
 
 pub const max_examples = 256
 
@@ -60,6 +61,10 @@ pub fn choose(
 ) -> List<Frozen<Melody>> {
   require examples.size <= max_examples
   claim if succeeds { are_controls(examples, candidates, likeness, result) }
+  claim if succeeds {
+    every control in result { is_first_copy(candidates, control) }
+  }
+
   claim if fails { has_no_controls(examples, candidates, likeness) }
 
   problem = Problem {
@@ -96,17 +101,20 @@ pub fn choose(
   controls
 }
 
-// Each example has a candidate of its own, which is like it.
+// Each example has a candidate that's like it, and no two of those are the same tune.
 pub spec fn are_controls(
   examples: [Frozen<Melody>],
   candidates: [Frozen<Melody>],
   likeness: Likeness,
   controls: [Frozen<Melody>],
 ) -> Bool {
-  controls.size == examples.size and has_distinct_names(controls) and every i, control in controls {
-    candidates.has(control)
-      and likeness.allows(profile_of(examples[i].value), profile_of(control.value))
-  }
+  controls.size == examples.size
+    and has_distinct_names(controls)
+    and has_distinct_tunes(controls)
+    and every i, control in controls {
+      candidates.has(control)
+        and likeness.allows(profile_of(examples[i].value), profile_of(control.value))
+    }
 }
 
 pub spec fn has_no_controls(

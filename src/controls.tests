@@ -1,4 +1,5 @@
-import ./samples { melody_of }
+import ./melody { Note, Pitch }
+import ./samples { numbered_tune }
 
 type SmallLength = Int where 2 <= it <= 7
 type SmallRange = Int where 0 <= it <= 5
@@ -6,15 +7,13 @@ data Shape { length: SmallLength, range: SmallRange }
 type FewShapes = List<Shape> where it.size <= 4
 type SomeShapes = List<Shape> where it.size <= 7
 
-// Makes a melody of each length and range, named by `prefix` and its position.
+// Makes a different tune of each length and range, named by `prefix` and its position.
 fn tunes(prefix: Str, shapes: [(Int, Int)]) -> List<Frozen<Melody>> {
   List.filled_by(shapes.size, i => {
     (length, range) = shapes[i]
-    Frozen.of(melody_of("{prefix}{i}", List.filled_by(length, at => if at == 1 {
-      range
-    } else {
-      0
-    })))
+    var pitches: List<Pitch> = List.filled(length, 0)
+    pitches[1] = range
+    Frozen.of(numbered_tune("{prefix}{i}", pitches, i))
   })
 }
 
@@ -25,7 +24,11 @@ fn chosen(
   semitones: Semitones,
 ) -> Text {
   likeness = Likeness { length_percent: percent, range_semitones: semitones }
-  controls = choose(tunes("e", examples), tunes("c", candidates), likeness) catch e {
+  outcome(tunes("e", examples), tunes("c", candidates), likeness)
+}
+
+fn outcome(examples: [Frozen<Melody>], candidates: [Frozen<Melody>], likeness: Likeness) -> Text {
+  controls = choose(examples, candidates, likeness) catch e {
     return "none for {e.examples.join(" ")}"
   }
 
@@ -123,4 +126,37 @@ test "a refusal names the fewest examples that have to be dropped" (
 
   expect fewest_left_over(rest, candidates, semitones) == 0
   expect examples.size - rest.size == fewest_left_over(examples, candidates, semitones)
+}
+
+type Shift = Int where 0 <= it <= 122
+type Tempo = Int where 1 <= it <= 100_000
+data Load { tune: u8, shift: Shift, tempo: Tempo }
+type Loads = List<Load> where it.size <= 30
+
+// The tests above show that the answer without copies is right.
+test "later copies change nothing, in any key or tempo and however many there are" (
+  examples: FewShapes,
+  candidates: SomeShapes,
+  loads: Loads,
+  percent: Percent,
+  semitones: SmallRange,
+) {
+  if candidates.is_empty() { return }
+  originals = tunes("c", candidates.map(it => (Int(it.length), Int(it.range))))
+  var all = List<Frozen<Melody>>(), firsts = List<Frozen<Melody>>(), loaded = Set<Int>()
+  for i, load in loads {
+    number = load.tune % originals.size
+    notes = originals[number].notes.map(note => Note {
+      pitch: note.pitch + load.shift,
+      ticks: note.ticks * load.tempo,
+    })
+
+    melody = Frozen.of(Melody { name: "m{loads.size - i}", notes })
+    all.push(melody)
+    if loaded.add(number) { firsts.push(melody) }
+  }
+
+  wanted = tunes("e", examples.map(it => (Int(it.length), Int(it.range))))
+  likeness = Likeness { length_percent: percent, range_semitones: semitones }
+  expect outcome(wanted, all, likeness) == outcome(wanted, firsts, likeness)
 }

@@ -24,6 +24,13 @@ pub fn distance(mode: Mode, phrase: [Note], melody: [Note]) -> Int {
   best
 }
 
+// A whole melody with no note altered, in pitch or in rhythm, is a copy.
+pub fn are_copies(one: [Note], other: [Note]) -> Bool {
+  one.size == other.size
+    and distance(:interval, one, other) == 0
+    and distance(:rhythm, one, other) == 0
+}
+
 // This is the textbook edit distance from a pattern to its closest substring of a text.
 fn edit_distance(phrase: [Note], melody: [Note], agree: fn(Note, Note) -> Bool) -> Int {
   var above = List.filled(melody.size + 1, 0)

@@ -23,6 +23,13 @@ pub fn pattern_of(mode: Mode, tolerance: Tolerance, phrase: [Note]) -> Pattern {
 
 pub fn melody_of(name: Str, pitches: [Pitch]) -> Melody { Melody { name, notes: pitched(pitches) } }
 
+// The last note's duration depends on `number`, so that each number gives a different tune.
+pub fn numbered_tune(name: Str, pitches: [Pitch], number: Size) -> Melody {
+  var notes = pitched(pitches)
+  notes[notes.size - 1].ticks += number
+  Melody { name, notes }
+}
+
 // Names the melodies m0, m1 and so on.
 pub fn corpus_of(tunes: [SmallMelody]) -> List<Frozen<Melody>> {
   List.filled_by(tunes.size, i => Frozen.of(Melody { name: "m{i}", notes: notes_of(tunes[i]) }))

@@ -10,6 +10,7 @@ import ./pattern { Pattern, Query }
 import ./rejection { Rejection }
 import ./search { Hit, is_distance, Results }
 import ./sets { Member, Pairing, StimulusSet }
+import ./tune { has_distinct_tunes, is_first_copy }
 
 // There's a melody for each example, in the same order.
 pub data Controls { likeness: Likeness, melodies: List<Frozen<Melody>> }
@@ -56,12 +57,14 @@ pub spec fn has_name(hits: [Hit], name: Name) -> Bool {
   any hit in hits { hit.melody.name == name }
 }
 
-// Each example has a control of its own, which is like it and lacks the phrase.
+// Each example has a tune of its own as its control, which is like it and lacks the phrase.
 pub spec fn are_controls_for(examples: [Hit], results: Results, chosen: Controls) -> Bool {
   chosen.melodies.size == examples.size
     and has_distinct_names(chosen.melodies)
+    and has_distinct_tunes(chosen.melodies)
     and every i, control in chosen.melodies {
       results.others.has(control)
+        and is_first_copy(results.others, control)
         and lacks_phrase(results.pattern, control.notes)
         and chosen.likeness.allows(profile_of(examples[i].melody.value), profile_of(control.value))
     }
@@ -190,7 +193,8 @@ pub fn Session.to_set(self) -> StimulusSet {
     result.version == @version and result.query == @query and result.pairs.size == @examples.size
   }
 
-  // No control is used twice.
+  // No control is used twice, under one name or two.
+  claim if @controls is some(chosen) { has_distinct_tunes(chosen.melodies) }
   claim if succeeds {
     every i in 0..result.pairs.size {
       every j in 0..i { result.pairs[i].control.name != result.pairs[j].control.name }

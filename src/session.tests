@@ -1,9 +1,9 @@
-import ./samples { melody_of, pitched }
+import ./samples { melody_of, numbered_tune, pitched }
 
 // Searches for a rising tone, which the melodies named `hit-N` have and those named `other-N` lack.
 fn session_of(hits: Size, others: Size) -> Session {
   melodies = List.filled_by(hits, i => melody_of("hit-{i}", [60, 62]))
-    + List.filled_by(others, i => melody_of("other-{i}", [62, 60]))
+    + List.filled_by(others, i => numbered_tune("other-{i}", [62, 60], i))
   query = Query { mode: :interval, tolerance: 0, phrase: pitched([50, 52]) }
   Session(query, 7, melodies.map(it => Frozen.of(it)))
 }
