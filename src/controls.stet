@@ -1,8 +1,13 @@
 // Gives each example a control of its own, of similar length and range.
+part proofs/controls
+
 import graph
 import ./allotment { Candidate, Problem }
 import ./melody { has_distinct_names, max_notes, Melody, Name }
-import ./tune { has_distinct_tunes, is_first_copy }
+import ./tune {
+  are_copies, copies_of_one_are_copies, distinct_picks_are_distinct_tunes, first_copies, has_copy,
+  has_distinct_tunes, is_first_copy,
+}
 
 pub const max_examples = 256
 
@@ -52,8 +57,8 @@ fn gap(example: Profile, control: Profile) -> Int {
   (control.length - example.length).abs() + (control.range - example.range).abs()
 }
 
-// Returns a candidate for each example. It fails only if that can't be done, and of all the ways
-// to do it, takes one with the smallest total gap.
+// Returns a candidate for each example, counting a tune and its copies as one. It fails only if
+// that can't be done, and of all the ways to do it, takes one with the smallest total gap.
 pub fn choose(
   examples: [Frozen<Melody>],
   candidates: [Frozen<Melody>],
@@ -65,20 +70,27 @@ pub fn choose(
     every control in result { is_first_copy(candidates, control) }
   }
 
-  claim if fails { has_no_controls(examples, candidates, likeness) }
+  claim if fails and has_distinct_names(candidates) {
+    has_no_controls(examples, candidates, likeness)
+  }
 
+  firsts = first_copies(candidates)
   problem = Problem {
     wanted: examples.map(example => profile_of(example.value)),
-    offered: candidates.map(melody => Candidate { melody, profile: profile_of(melody.value) }),
+    offered: firsts.map(melody => Candidate { melody, profile: profile_of(melody.value) }),
     likeness,
   }
 
   proposal = assign(problem.wanted, problem.offered.map(candidate => candidate.profile), likeness)
   chosen = allotment.settle(problem, proposal)
   prove every others: List<Frozen<Melody>> {
-    if are_controls(examples, candidates, likeness, others) {
-      allotment.is_solution(problem, others)
-    }
+    if are_controls(examples, firsts, likeness, others) { allotment.is_solution(problem, others) }
+  }
+
+  prove if has_distinct_names(candidates) and has_no_controls(examples, firsts, likeness) {
+    has_no_controls(examples, candidates, likeness)
+  } by {
+    copies_are_no_help(examples, candidates, firsts, likeness)
   }
 
   var controls = List<Frozen<Melody>>(), unmatched = List<Name>()
@@ -98,6 +110,7 @@ pub fn choose(
   }
 
   if not unmatched.is_empty() { fail NoControls { examples: unmatched } }
+  proof distinct_picks_are_distinct_tunes(firsts, controls)
   controls
 }
 

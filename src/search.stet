@@ -2,7 +2,7 @@
 import ./alignment { align, Alignment, is_alignment }
 import ./matcher { Matcher }
 import ./matching { closest_match, lacks_phrase, needs_at_least }
-import ./melody { Melody, Note }
+import ./melody { has_distinct_names, Melody, Note }
 import ./pattern { Pattern }
 
 pub data Hit { melody: Frozen<Melody>, distance: Size }
@@ -33,10 +33,17 @@ pub fn search(pattern: Pattern, melodies: [Frozen<Melody>]) -> Results {
 
   claim every hit in result.hits { melodies.has(hit.melody) }
   claim every other in result.others { melodies.has(other) }
+  claim if has_distinct_names(melodies) { has_distinct_names(result.others) }
 
   matcher = Matcher(pattern)
   var hits = List<Hit>(), others = List<Frozen<Melody>>()
-  for melody in melodies {
+  for at, melody in melodies {
+    invariant every other in others {
+      any i in 0..at { melodies[i] == other }
+    }
+
+    invariant if has_distinct_names(melodies) { has_distinct_names(others) }
+
     if closest_passage(matcher, melody.notes) is some(passage) {
       hits.push(Hit { melody, distance: passage.distance() })
     } else {

@@ -42,10 +42,11 @@ pub spec fn Session.has_search_of(self, other: Session) -> Bool {
 }
 
 // Whether the hits and the candidates for controls are, between them, just the melodies of the
-// session's version.
+// session's version, and no two of the candidates have one name.
 pub spec fn Session.is_search_of(self, corpus: Corpus) -> Bool {
   @version <= corpus.version
     and every melody: Melody { corpus.has(@version, melody) == @has_searched(melody) }
+    and (not corpus.is_valid() or has_distinct_names(@results.others))
 }
 
 pub spec fn Session.has_searched(self, melody: Melody) -> Bool {
@@ -80,6 +81,7 @@ pub fn Session.new(query: Query, version: Version, melodies: [Frozen<Melody>]) -
     result.has_searched(melody) == any given in melodies { given.value == melody }
   }
 
+  claim if has_distinct_names(melodies) { has_distinct_names(result.results.others) }
   claim result.position == 0 and result.examples.is_empty() and result.controls is none
 
   Session { version, query, results: Frozen.of(search.search(Pattern(query), melodies)) }
@@ -166,8 +168,9 @@ pub fn Session.with_controls(self, likeness: Likeness) -> Session {
     result.controls is some(chosen) and chosen.likeness == likeness
   }
 
-  // It refuses only if there are no examples, or no way to give them all controls.
-  claim if fails {
+  // It refuses only if there are no examples, or no way to give each a different tune.
+  // `is_search_of` shows that the candidates' names are distinct.
+  claim if fails and has_distinct_names(@results.others) {
     @examples.is_empty()
       or controls.has_no_controls(
         @examples.map(example => example.melody),
@@ -193,8 +196,7 @@ pub fn Session.to_set(self) -> StimulusSet {
     result.version == @version and result.query == @query and result.pairs.size == @examples.size
   }
 
-  // No control is used twice, under one name or two.
-  claim if @controls is some(chosen) { has_distinct_tunes(chosen.melodies) }
+  // No control is used twice.
   claim if succeeds {
     every i in 0..result.pairs.size {
       every j in 0..i { result.pairs[i].control.name != result.pairs[j].control.name }

@@ -1,6 +1,57 @@
 // A tune is what a melody and its copies have in common, whatever their names, keys and tempos.
-import ./melody { Melody, Note }
-import ./pattern { is_restated }
+part proofs/tune
+
+import ./melody { has_distinct_names, Melody, Note, Notes }
+import ./pattern { is_restated, motion, motions_are_exact }
+
+// Each note's interval from the first, and the ratio of its duration to the first's.
+type Tune = List<(Int, Int)>
+
+fn tune_of(notes: Notes) -> Tune {
+  List.filled_by(notes.size, i => (motion(:interval, notes, 0, i), motion(:rhythm, notes, 0, i)))
+}
+
+// Leaves out each melody that's a copy of an earlier one, and keeps the rest in order.
+pub fn first_copies(melodies: [Frozen<Melody>]) -> List<Frozen<Melody>> {
+  claim has_distinct_tunes(result)
+  claim every first in result { is_first_copy(melodies, first) }
+  claim every melody in melodies { has_copy(result, melody.notes) }
+  claim if has_distinct_names(melodies) { has_distinct_names(result) }
+
+  var seen = Set<Tune>(), firsts = List<Frozen<Melody>>()
+  for at, melody in melodies {
+    invariant every tune: Tune {
+      seen.has(tune) == any first in firsts { tune_of(first.notes) == tune }
+    }
+
+    invariant every i in 0..at { seen.has(tune_of(melodies[i].notes)) }
+    invariant has_distinct_tunes(firsts)
+    invariant every first in firsts { is_first_copy(melodies, first) }
+    invariant every first in firsts {
+      any i in 0..at { melodies[i] == first }
+    }
+
+    invariant if has_distinct_names(melodies) { has_distinct_names(firsts) }
+
+    prove every other in melodies {
+      are_copies(other.notes, melody.notes) == (tune_of(other.notes) == tune_of(melody.notes))
+    } by {
+      tunes_are_exact(other.notes, melody.notes)
+    }
+
+    if seen.put(tune_of(melody.notes)) { firsts.push(melody) }
+  }
+
+  prove every melody in melodies {
+    every first in firsts {
+      if tune_of(first.notes) == tune_of(melody.notes) { are_copies(first.notes, melody.notes) }
+    }
+  } by {
+    tunes_are_exact(first.notes, melody.notes)
+  }
+
+  firsts
+}
 
 // ## What the claims mean
 
@@ -21,9 +72,42 @@ pub spec fn has_distinct_tunes(melodies: [Frozen<Melody>]) -> Bool {
   }
 }
 
+pub spec fn has_copy(melodies: [Frozen<Melody>], notes: [Note]) -> Bool {
+  any melody in melodies { are_copies(melody.notes, notes) }
+}
+
 // Whether `melody` is among these, and no copy of it comes earlier.
 pub spec fn is_first_copy(melodies: [Frozen<Melody>], melody: Frozen<Melody>) -> Bool {
   any i in 0..melodies.size {
     melodies[i] == melody and every j in 0..i { not are_copies(melodies[j].notes, melody.notes) }
+  }
+}
+
+// ## Lemmas for other modules
+
+pub proof fn copies_of_one_are_copies(original: Notes, one: Notes, other: Notes) {
+  require are_copies(original, one), are_copies(original, other)
+  claim are_copies(one, other)
+
+  tunes_are_exact(original, one)
+  tunes_are_exact(original, other)
+  tunes_are_exact(one, other)
+}
+
+pub proof fn distinct_picks_are_distinct_tunes(
+  melodies: [Frozen<Melody>],
+  picks: [Frozen<Melody>],
+) {
+  require has_distinct_tunes(melodies), has_distinct_names(picks)
+  require every pick in picks { melodies.has(pick) }
+  claim has_distinct_tunes(picks)
+
+  prove every one in melodies {
+    every other in melodies {
+      are_copies(one.notes, other.notes) == are_copies(other.notes, one.notes)
+    }
+  } by {
+    tunes_are_exact(one.notes, other.notes)
+    tunes_are_exact(other.notes, one.notes)
   }
 }
