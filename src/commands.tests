@@ -1,10 +1,11 @@
 // These tests run requests on a real store, without a connection.
 import system { FakeDisk, FakeEnv }
-import ./controls { NoControls }
+import ./controls { Likeness, NoControls, Profile }
 import ./melody { Note, Pitch }
 import ./model
 import ./protocol
 import ./samples { pitched }
+import ./sets { Member, Pairing, StimulusSet }
 
 with Fs, Disk, FileInfo, FileControl = FakeDisk.new(), Env = FakeEnv.new()
 
@@ -57,6 +58,45 @@ test "a request that's rejected as busy leaves the cursor and the controls, and 
     expect ask(edit desk, "COMMIT 1 study") == "OK version=3 pairs=1"
     expect ask(edit desk, "SET study").contains("\nLIKENESS 0 0\nPAIR first falling ")
     expect ask(edit desk, search_step) == "OK session=2 version=3 matches=2"
+  }
+}
+
+// ## Sets from before copies were recognized
+
+// No request can make this set now. Its controls `a` and `z` are one tune.
+fn set_with_copies() -> StimulusSet {
+  profile = Profile { length: 3, range: 4 }
+  names: List<(Name, Name)> = [("e1", "a"), ("e2", "z")]
+  StimulusSet {
+    version: 4,
+    query: Query { mode: :interval, tolerance: 0, phrase: pitched([60, 62, 64]) },
+    likeness: Likeness { length_percent: 0, range_semitones: 0 },
+    pairs: names.map(((example, control)) => Pairing {
+      example: Member { name: example, profile },
+      distance: 0,
+      control: Member { name: control, profile },
+    }),
+  }
+}
+
+test "a saved set with two copies as its controls is shown as it was" {
+  var desk = Desk()
+  with saved_state.Store = database.open_in("data") {
+    for tune in ["e1 60:1 62:1 64:1", "e2 65:2 67:2 69:1", "z 64:2 62:2 60:4", "a 69:3 67:3 65:6"] {
+      expect ask(edit desk, "LOAD {tune}").starts_with("OK")
+    }
+
+    state.change(draft => draft.sets.commit("old", set_with_copies()))
+  }
+
+  with saved_state.Store = database.open_in("data") {
+    expect ask(edit desk, "SET old") == """
+      SEARCH @4 interval 0 60:1 62:1 64:1
+      LIKENESS 0 0
+      PAIR e1 a distance=0 lengths=3,3 ranges=4,4
+      PAIR e2 z distance=0 lengths=3,3 ranges=4,4
+      OK version=4 pairs=2
+      """
   }
 }
 
