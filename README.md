@@ -53,7 +53,7 @@ A note is `PITCH:TICKS`, a MIDI pitch from 0 to 127 and a whole duration from 1 
 | `NEXT session count` | Moves the session's cursor over up to `count` matching melodies, closest first, and shows the closest passage of each. |
 | `SELECT session name…` | Adds matches to the session's examples. |
 | `DROP session name` | Takes an example out again. |
-| `CONTROLS session percent semitones` | Gives each example a control, whose number of notes is within `percent` (0 to 100) of the example's, and whose range is within `semitones` (0 to 127). |
+| `CONTROLS session percent semitones` | Gives each example a different tune as its control, whose number of notes is within `percent` (0 to 100) of the example's, and whose range is within `semitones` (0 to 127). |
 | `COMMIT session name` | Saves the examples and controls for good, with the query and the session's version. |
 | `CLOSE session` | Ends a session, as closing its connection does. |
 | `SET name`, `SETS` | Shows a committed set, or lists their names. |
@@ -70,6 +70,19 @@ An alignment goes through the phrase and a passage note by note, counting from 1
 
 From each unaltered note to the next, the phrase and the passage have to move by the same number of semitones (`interval`), in the same direction (`contour`), or by exactly the same ratio of durations (`rhythm`). A contour has no sizes of leaps, so if either of them both rises and falls on the way, any direction will do. A melody's distance is the cost of its cheapest alignment.
 
+### Copies
+Two melodies are copies when one is the other transposed, or with all its durations scaled by exactly the same ratio, or both, or neither. The search's mode and tolerance play no part.
+
+A tune and its copies count as one candidate for a control, under the name that was loaded first of those in the session's version. They're still loaded, matched and selected separately, so examples may be copies. Two sets may share a control.
+
+**Melodies that differ in any other way, even by one note, aren't copies.** So two variants of a tune, or two transcriptions whose durations were rounded differently, can both be controls in one set.
+
+### Checking an older set
+A committed set never changes, so it keeps the controls that it was given under earlier rules.
+
+- **A set from a contour search with a tolerance above 0,** committed before 2027-01-08, may have controls that contain the phrase. To check, send `SET name`, and then the SEARCH line that it shows. SELECT each control by itself. Each should get `ERR not_a_match`, and one that gets `OK` has the phrase.
+- **A set from before copies were recognized** may have one tune as two controls. Copies have the same length and range, so compare such controls with `MELODY name @version`.
+
 ### Limits
 | | At most |
 |-|-|
@@ -79,7 +92,9 @@ From each unaltered note to the next, the phrase and the passage have to move by
 | A session | 256 examples, and 1,000 matches in one NEXT |
 | Committed sets | 10,000 |
 
-On a full corpus, a search with 2 altered notes takes under a second, and one with 8 takes 3 to 5 s, whatever the phrase. Showing all of its matches takes as long again. Work that isn't done 60 s after it starts, as when many clients search at once, gets `ERR busy`.
+Room under these quotas is never given back, even by REMOVE. So a full corpus can't be corrected: a melody can be removed, but its correction can't be loaded.
+
+On a full corpus, a search with 2 altered notes takes under a second, and one with 8 takes 3 to 5 s, whatever the phrase. Showing all of its matches takes as long again. CONTROLS takes about a second at most, with or without copies. Work that isn't done 60 s after it starts, as when many clients search at once, gets `ERR busy`.
 
 ## How sure it is
 **Proved,** for every input:
@@ -93,13 +108,13 @@ On a full corpus, a search with 2 altered notes takes under a second, and one wi
 - A session's examples are among its own matches, in their order. SELECT and DROP change just the names given. NEXT moves the cursor over just the matches that it hands over to be written out. CONTROLS leaves the examples and the cursor alone.
 - A LOAD, REMOVE or COMMIT that succeeds has made its edit, a SEARCH has opened a session, and a CLOSE has closed one.
 - A request changes no session but the one that it names. One that's rejected, even as `busy`, changes none.
-- The search for controls gives up only if there's no way to give each example its own.
-- In the set that a session commits, each example has the phrase, and each control lacks it, is as near in length and range as was asked, and isn't used twice. The set has the session's query and version, and COMMIT saves no other.
+- The search for controls gives up only if there's no way to give each example a different tune.
+- In the set that a session commits, each example has the phrase, and each control lacks it, is as near in length and range as was asked, and is neither used twice nor a copy of another. The set has the session's query and version, and COMMIT saves no other.
 
 **Where the proofs stop:**
 - They begin at a parsed request, and don't cover the text of its reply.
 - They take the store's word for how its tables behave, and say nothing of the disk, or of running out of time or memory.
-- Those about versions rest on the corpus being well formed (`Corpus.is_valid`). A new corpus is, and every change keeps it so, but a data folder isn't checked for that when it's opened.
+- Those about versions, and about giving up on controls, rest on the corpus being well formed (`Corpus.is_valid`). A new corpus is, and every change keeps it so, but a data folder isn't checked for that when it's opened.
 - Most are about calls that don't panic. Nothing is assumed of the graph library's choice of controls, but it isn't proved to return one.
 
 **Also checked at run time:** the store refuses any change to an earlier version or to a committed set.
@@ -107,6 +122,7 @@ On a full corpus, a search with 2 altered notes takes under a second, and one wi
 **Only tested:**
 - Parsing requests and writing replies, the order of ties, and the running count of notes for the quota.
 - That controls are the nearest overall, and that a refusal names the fewest examples.
+- That a control goes by the name that was loaded first. It's proved to be the first copy among the session's candidates, but not that those are in the order of loading.
 - That confirmed writes are saved, and survive crashes and races.
 - That late work gets `ERR busy`. slow/busy.py tries that on the built server.
 
