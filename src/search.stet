@@ -42,8 +42,6 @@ pub fn search(pattern: Pattern, melodies: [Frozen<Melody>]) -> Results {
       any i in 0..at { melodies[i] == other }
     }
 
-    invariant if has_distinct_names(melodies) { has_distinct_names(others) }
-
     if closest_passage(matcher, melody.notes) is some(passage) {
       hits.push(Hit { melody, distance: passage.distance() })
     } else {

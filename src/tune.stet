@@ -25,13 +25,6 @@ pub fn first_copies(melodies: [Frozen<Melody>]) -> List<Frozen<Melody>> {
     }
 
     invariant every i in 0..at { seen.has(tune_of(melodies[i].notes)) }
-    invariant has_distinct_tunes(firsts)
-    invariant every first in firsts { is_first_copy(melodies, first) }
-    invariant every first in firsts {
-      any i in 0..at { melodies[i] == first }
-    }
-
-    invariant if has_distinct_names(melodies) { has_distinct_names(firsts) }
 
     prove every other in melodies {
       are_copies(other.notes, melody.notes) == (tune_of(other.notes) == tune_of(melody.notes))
@@ -40,14 +33,6 @@ pub fn first_copies(melodies: [Frozen<Melody>]) -> List<Frozen<Melody>> {
     }
 
     if seen.put(tune_of(melody.notes)) { firsts.push(melody) }
-  }
-
-  prove every melody in melodies {
-    every first in firsts {
-      if tune_of(first.notes) == tune_of(melody.notes) { are_copies(first.notes, melody.notes) }
-    }
-  } by {
-    tunes_are_exact(first.notes, melody.notes)
   }
 
   firsts
@@ -89,6 +74,7 @@ pub proof fn copies_of_one_are_copies(original: Notes, one: Notes, other: Notes)
   require are_copies(original, one), are_copies(original, other)
   claim are_copies(one, other)
 
+  // All three have the same Tune.
   tunes_are_exact(original, one)
   tunes_are_exact(original, other)
   tunes_are_exact(one, other)
@@ -108,6 +94,5 @@ pub proof fn distinct_picks_are_distinct_tunes(
     }
   } by {
     tunes_are_exact(one.notes, other.notes)
-    tunes_are_exact(other.notes, one.notes)
   }
 }

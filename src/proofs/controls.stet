@@ -38,12 +38,14 @@ proof fn firsts_can_stand_in(
     firsts.has(swapped[i]) and are_copies(swapped[i].notes, control.notes)
   }
 
+  // A copy suits the same examples.
   prove every i, control in controls {
     profile_of(swapped[i].value) == profile_of(control.value)
   } by {
     copies_have_one_profile(swapped[i].value, control.value)
   }
 
+  // If two stand-ins were one tune, their controls would be too.
   prove every i in 0..controls.size {
     every j in 0..i {
       swapped[j].name != swapped[i].name and not are_copies(swapped[j].notes, swapped[i].notes)
