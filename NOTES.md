@@ -12,8 +12,11 @@ None.
 6. My session sees one version of the corpus, whatever others load or remove, and my set records that version.
 7. Once I'm told that a melody or a set is saved, it's never lost or changed, and its version can be searched again.
 8. My examples are among my own matches. A request changes only what I asked it to, and one that's rejected leaves my sessions as they were.
-9. I'm told that there are too few controls only if there's no way to give each of my examples a different tune.
+9. I'm told that there are too few controls only if my choices leave no way to give each of my examples a different tune.
 10. A committed set never changes.
+11. A tune that I've ruled out is never in my set, as example or control, under any name, in any key or tempo.
+12. Each pin is in my set as I gave it, and keeps every rule for controls.
+13. What SET shows is enough to make the very same set again, with the choices made in any order, whatever has been loaded, removed or committed since.
 
 ## Other rules
 - A command in lower case isn't one. A line that isn't a command, or is over 256 KiB, gets an error and closes the connection. A blank line is ignored.
@@ -26,7 +29,7 @@ None.
 - A phrase may hang over either end of a melody, and the notes that don't fit are missing.
 - There are no rests or chords. Add a rest's time to the note before it.
 - Loading a name that's present succeeds only with the same notes, and makes no new version. To correct a melody, remove it and load it again.
-- Any match may be selected, whether or not the cursor has reached it. Examples are listed in the order of the matches.
+- Any match that isn't ruled out may be selected, whether or not the cursor has reached it. Examples are listed in the order of the matches.
 - A control lacks the phrase in the session's mode. It may have the phrase's rhythm, say, if the search was by interval.
 - A melody's length is its number of notes.
 - "No control is used twice" is about one set. Two sets may share a control.
@@ -34,7 +37,12 @@ None.
 - A name that's removed and loaded again counts as loaded later, when it comes to which copy is first.
 - Controls are chosen together, for the smallest total difference, in which a note of length counts as much as a semitone of range.
 - If any example would be left without a control, CONTROLS names those left over and keeps the session's earlier controls, if it has any.
-- Changing the examples discards the controls, and COMMIT is refused until they're asked for again.
-- A session stays open after COMMIT. Committing to a name that's taken succeeds only with the very same set.
+- Changing the examples or a choice discards the controls, and COMMIT is refused until they're asked for again. The refusal's wording mentions only the examples.
+- A control that isn't pinned may be vetoed or avoided. Only an example or a pinned control is `in_use`.
+- Vetoes are counted and taken back by name. Vetoing a copy of a vetoed tune is a new choice, and so is pinning a copy in place of a pin.
+- SELECT gives `ruled_out` before `too_many_examples`. PIN's `ruled_out` ends in a colon and the control's name, as SELECT's does.
+- A pin that's outside the likeness still keeps its tune from the other examples.
+- `no_controls` names its examples in their order, whether they're pinned or not.
+- A session stays open after COMMIT. Committing to a name that's taken succeeds only with the very same set, which includes its choices.
 - Sets that were committed under the stricter rule for contours, or with copies as controls, stay as they are. Making such a set again from its version may give another, which can't be committed under the same name.
 - A session that hasn't been committed is lost when its connection ends or the server stops.
