@@ -38,6 +38,45 @@ pub fn first_copies(melodies: [Frozen<Melody>]) -> List<Frozen<Melody>> {
   firsts
 }
 
+// ## Looking tunes up
+
+// A melody and a hash of its tune. A session keeps these and not Tunes, which would be as large as
+// the notes themselves, and too slow to work out again for each request.
+pub type Fingerprinted { pub readonly melody: Frozen<Melody>, fingerprint: u64 }
+
+pub fn Fingerprinted.new(melody: Frozen<Melody>) -> Fingerprinted {
+  Fingerprinted { melody, fingerprint: fingerprint_of(tune_of(melody.notes)) }
+}
+
+// Different tunes may share a fingerprint, so it only says which melodies are worth comparing.
+pub type TuneSet { by_fingerprint: Map<u64, List<Frozen<Melody>>> = Map() }
+
+pub fn TuneSet.new() -> TuneSet { TuneSet {} }
+
+pub fn TuneSet.add(edit self, member: Fingerprinted) {
+  @by_fingerprint.get_or_insert(member.fingerprint, []).push(member.melody)
+}
+
+// Returns whether these notes are a copy of any melody that was added.
+pub fn TuneSet.has(self, notes: Notes) -> Bool {
+  if @by_fingerprint.is_empty() { return false }
+  tune = tune_of(notes)
+  alike = @by_fingerprint.get(fingerprint_of(tune)) else return false
+  alike.any(melody => tune_of(melody.notes) == tune)
+}
+
+fn fingerprint_of(tune: Tune) -> u64 {
+  var hash: u64 = 0
+  for (interval, ratio) in tune { hash = mix(mix(hash, interval), ratio) }
+  hash
+}
+
+// The multiplier is 2^64 divided by the golden ratio, as is usual in multiplicative hashing.
+fn mix(hash: u64, value: Int) -> u64 {
+  product = (hash ^ u64.wrap(value)) *% 0x9e37_79b9_7f4a_7c15
+  product ^ (product >> 32)
+}
+
 // ## What the claims mean
 
 // Whether one is the other transposed, or with all its durations scaled alike, or both, or neither.
