@@ -98,6 +98,16 @@ pub fn run(edit desk: Desk, request: Request) -> Text {
       session.drop(name)
       "OK examples={session.examples.size}"
     }
+    :veto(number, names) => {
+      edit session = desk.session(number)
+      session.veto(names)
+      "OK vetoes={session.exclusions.vetoes.size}"
+    }
+    :unveto(number, name) => {
+      edit session = desk.session(number)
+      session.unveto(name)
+      "OK vetoes={session.exclusions.vetoes.size}"
+    }
     :choose_controls(number, likeness) => {
       edit session = desk.session(number)
       session = in_background(() => session.with_controls(likeness))

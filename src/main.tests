@@ -402,3 +402,86 @@ test "whatever fails, a set is saved whole or not at all, and a confirmed one is
     expect saved == jacques_set or saved.starts_with("ERR no_set")
   })
 }
+
+// ## Choices
+
+// Ann's session 1 has the examples e1 and e2. `e1b` is a copy of `e1`, and `a` is a copy of `z`.
+fn start_pilot() {
+  send_all("ann", [
+    "LOAD e1 60:1 62:1 64:1",
+    "LOAD e2 60:1 62:1 64:1 64:1",
+    "LOAD e1b 65:2 67:2 69:2",
+    "LOAD e3 60:1 62:1 64:2",
+    "LOAD z 64:2 62:2 60:4",
+    "LOAD a 69:3 67:3 65:6",
+    "LOAD four 64:1 62:1 60:1 60:1",
+    "LOAD wide 65:1 62:1 60:1",
+    "LOAD wider 67:1 62:1 60:1",
+    search_rise,
+    "SELECT 1 e1 e2",
+  ])
+}
+
+// Returns the pairs that Ann is given, as in "e1=z e2=four".
+fn pairs_from(request: Str) -> Text {
+  reply = send("ann", request)
+  var pairs = List<Text>()
+  for line in reply.lines() {
+    if line.words().list() is ["PAIR", example, control, ..] { pairs.push("{example}={control}") }
+  }
+
+  expect reply.ends_with("OK pairs={pairs.size}")
+  pairs.join(" ")
+}
+
+// Returns a rejection without its explanation, as in "ruled_out: e1 e2".
+fn names_refused(request: Str) -> Text {
+  reply = send("ann", request)
+  (explained, some(names)) = reply.cut(':') else return "no names: {reply}"
+  ["ERR", reason, ..] = explained.words().list() else return "not rejected: {reply}"
+  "{reason}:{names}"
+}
+
+test "a veto rules out a tune and its copies, until no veto covers it" {
+  with_server(() => {
+    start_pilot()
+    expect pairs_from("CONTROLS 1 0 3") == "e1=z e2=four"
+    expect send("ann", "VETO 1 a") == "OK vetoes=1"
+    expect rejection("ann", "COMMIT 1 pilot") == "controls_needed"
+    expect pairs_from("CONTROLS 1 0 3") == "e1=wide e2=four"
+    expect rejection("ann", "VETO 1 wider nobody") == "no_melody"
+    expect rejection("ann", "VETO 1 wider e1b") == "in_use"
+
+    expect send("ann", "VETO 1 z a z") == "OK vetoes=2"
+    expect send("ann", "UNVETO 1 a") == "OK vetoes=1"
+    expect pairs_from("CONTROLS 1 0 3") == "e1=wide e2=four"
+    expect rejection("ann", "UNVETO 1 a") == "not_chosen"
+    expect send("ann", "UNVETO 1 z") == "OK vetoes=0"
+    expect pairs_from("CONTROLS 1 0 3") == "e1=z e2=four"
+  })
+}
+
+test "a vetoed match is still shown, but can't be selected" {
+  with_server(() => {
+    start_pilot()
+    send_all("ann", [search_rise, "VETO 2 e1 e2"])
+    expect send("ann", "NEXT 2 9") == send("ann", "NEXT 1 9")
+    expect rejection("ann", "SELECT 2 e1 z") == "not_a_match"
+    expect names_refused("SELECT 2 e1b e3 e2 e1b e1") == "ruled_out: e1b e2 e1"
+    expect rejection("ann", "DROP 2 e3") == "not_selected"
+  })
+}
+
+test "a set shows its vetoes in ASCII order, and has to be committed again with the same ones" {
+  with_server(() => {
+    start_pilot()
+    send_all("ann", ["LOAD Z 60:1", search_rise, "SELECT 2 e1", "VETO 2 wider", "VETO 2 Z four"])
+    expect pairs_from("CONTROLS 2 0 3") == "e1=z"
+    expect send("ann", "COMMIT 2 pilot") == "OK version=10 pairs=1"
+    expect send("ann", "SET pilot").contains("LIKENESS 0 3\nVETO Z\nVETO four\nVETO wider\nPAIR ")
+
+    send_all("ann", ["UNVETO 2 wider"])
+    expect pairs_from("CONTROLS 2 0 3") == "e1=z"
+    expect rejection("ann", "COMMIT 2 pilot") == "name_taken"
+  })
+}

@@ -17,6 +17,8 @@ pub type Request =
   | next(session: Int, count: PageSize)
   | select(session: Int, names: List<Name>)
   | drop(session: Int, name: Name)
+  | veto(session: Int, names: List<Name>)
+  | unveto(session: Int, name: Name)
   | choose_controls(session: Int, likeness: Likeness)
   | commit(session: Int, name: Name)
   | close(session: Int)
@@ -37,9 +39,10 @@ pub fn parse(line: [u8]) -> Request {
       :search(parse_query(mode, tolerance, words[4..]), parse_version(version))
     ["SEARCH", mode, tolerance, ..] => :search(parse_query(mode, tolerance, words[3..]), none)
     ["NEXT", session, count] => :next(parse_number(session), parse_page_size(count))
-    ["SELECT", session, _, ..] =>
-      :select(parse_number(session), words[2..].map(word => parse_name(word)))
+    ["SELECT", session, _, ..] => :select(parse_number(session), parse_names(words[2..]))
     ["DROP", session, name] => :drop(parse_number(session), parse_name(name))
+    ["VETO", session, _, ..] => :veto(parse_number(session), parse_names(words[2..]))
+    ["UNVETO", session, name] => :unveto(parse_number(session), parse_name(name))
     ["CONTROLS", session, percent, semitones] =>
       :choose_controls(parse_number(session), parse_likeness(percent, semitones))
     ["COMMIT", session, name] => :commit(parse_number(session), parse_name(name))
@@ -52,8 +55,8 @@ pub fn parse(line: [u8]) -> Request {
 }
 
 fn is_command(word: Str) -> Bool {
-  word is "LOAD" | "REMOVE" | "CORPUS" | "MELODY" | "SEARCH" | "NEXT" | "SELECT" | "DROP"
-    | "CONTROLS" | "COMMIT" | "CLOSE" | "SET" | "SETS"
+  word is "LOAD" | "REMOVE" | "CORPUS" | "MELODY" | "SEARCH" | "NEXT" | "SELECT" | "DROP" | "VETO"
+    | "UNVETO" | "CONTROLS" | "COMMIT" | "CLOSE" | "SET" | "SETS"
 }
 
 fn parse_number(word: Str) -> Int { word.parse_digits(10) else fail Rejection.bad_number }
@@ -64,6 +67,8 @@ fn parse_version(word: Str) -> Version {
 }
 
 fn parse_name(word: Str) -> Name { Name.of(word) else fail Rejection.bad_name }
+
+fn parse_names(words: [Str]) -> List<Name> { words.map(word => parse_name(word)) }
 
 fn parse_page_size(word: Str) -> PageSize {
   PageSize.of(parse_number(word)) else fail Rejection.bad_number

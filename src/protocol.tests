@@ -56,3 +56,8 @@ test "a set's first line reads back as its query and version" (
 test "a melody's notes read back as they're shown" (notes: Notes) {
   expect parse("LOAD a {replies.notes(notes)}") == :load(Melody { name: "a", notes })
 }
+
+test "a choice is checked as it's read" {
+  for line in ["VETO 1", "UNVETO 1", "UNVETO 1 a b"] { expect rejection(line) == :bad_arguments }
+  expect rejection("VETO 1 a é") == :bad_name
+}

@@ -30,11 +30,12 @@ fn step_text(step: Step, melody: [Note]) -> Text {
   }
 }
 
-// Returns two lines that say how a set was made. The first can be sent back as a command.
+// Returns the lines that say how a set was made. The first can be sent back as a command.
 pub fn recipe(set: StimulusSet) -> Text {
   StimulusSet { version, query, likeness, .. } = set
   "SEARCH @{version} {query.mode.name} {query.tolerance} {notes(query.phrase)}\n"
     + "LIKENESS {likeness.length_percent} {likeness.range_semitones}\n"
+    + set.vetoes.map(name => "VETO {name}\n").join("")
 }
 
 // Returns a line for each pair.

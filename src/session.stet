@@ -1,16 +1,17 @@
 // A session is one search of one version of the corpus. It has a cursor over its hits, the examples
-// that have been selected from them, and their controls.
-part proofs/session
+// that have been selected from them, the researcher's choices, and the examples' controls.
+part choices, proofs/session
 
 import ./controls { Likeness, max_examples, profile_of }
 import ./corpus { Corpus, Version }
+import ./exclusions { Exclusions, max_vetoes, RuledOut }
 import ./matching { lacks_phrase }
 import ./melody { has_distinct_names, Melody, Name }
 import ./pattern { Pattern, Query }
 import ./rejection { Rejection }
 import ./search { Hit, is_distance, Results }
 import ./sets { Member, Pairing, StimulusSet }
-import ./tune { has_distinct_tunes, is_first_copy }
+import ./tune { Fingerprinted, has_distinct_tunes, is_first_copy }
 
 // There's a melody for each example, in the same order.
 pub data Controls { likeness: Likeness, melodies: List<Frozen<Melody>> }
@@ -21,7 +22,8 @@ pub type Session {
   pub readonly results: Frozen<Results>,
   pub readonly position: Size = 0,        // the number of hits that the cursor has passed
   pub readonly examples: List<Hit> = [],  // in the order of the hits
-  // none until they're asked for, and after the examples change
+  pub readonly exclusions: Exclusions = Exclusions {},
+  // none until they're asked for, and after the examples or the choices change
   pub readonly controls: Controls? = none,
 }
   claim @results.pattern == Pattern(@query)
@@ -132,6 +134,13 @@ pub fn Session.select(edit self, names: [Name]) {
   examples = @results.hits.filter(hit => wanted.has(hit.melody.name))
   found = names_of(examples)
   if not names.all(name => found.has(name)) { fail Rejection.not_a_match }
+
+  ruled_out = @exclusions.tunes()
+  barred = names_of(examples.filter(example => ruled_out.has(example.melody.notes)))
+  if names.any(name => barred.has(name)) {
+    fail RuledOut { names: Set.of(names.filter(name => barred.has(name))).keys() }
+  }
+
   if examples.size > max_examples { fail Rejection.too_many_examples }
 
   @examples = examples
@@ -185,7 +194,9 @@ pub fn Session.with_controls(self, likeness: Likeness) -> Session {
   }
 
   if @examples.is_empty() { fail Rejection.no_examples }
-  melodies = controls.choose(@examples.map(example => example.melody), @results.others, likeness)
+  ruled_out = @exclusions.tunes()
+  candidates = @results.others.filter(other => not ruled_out.has(other.notes))
+  melodies = controls.choose(@examples.map(example => example.melody), candidates, likeness)
   Session { ..self, controls: Controls { likeness, melodies } }
 }
 
@@ -221,7 +232,8 @@ pub fn Session.to_set(self) -> StimulusSet {
     control: member(melodies[i].value),
   })
 
-  StimulusSet { version: @version, query: @query, likeness, pairs }
+  vetoes = @exclusions.vetoes.keys().sorted()
+  StimulusSet { version: @version, query: @query, likeness, vetoes, pairs }
 }
 
 spec fn describes(listed: Member, melody: Melody) -> Bool {

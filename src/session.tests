@@ -42,3 +42,22 @@ test "the most examples can use up every candidate" {
   session.select(hit_names(256))
   expect session.with_controls(alike).to_set().pairs.size == 256
 }
+
+test "a ruled-out name is reported before there being too many examples" {
+  var session = session_of(257, 0)
+  session.veto(["hit-0"])
+  expect session.select(hit_names(257)) fails RuledOut { .. }
+}
+
+test "a session may have 500 vetoes, and that's the last reason to refuse one" {
+  var session = session_of(2, 501)
+  names = List.filled_by(501, i => Name("other-{i}"))
+  session.select(["hit-0"])
+  expect session.veto(names) fails :too_many_choices
+  session.veto(names[..500] + names[..500])
+  session.veto(["other-0"])
+  expect session.veto(["other-0", "other-500"]) fails :too_many_choices
+  expect session.veto(["other-500", "hit-1"]) fails :in_use
+  expect session.veto(["other-500", "hit-1", "nobody"]) fails :no_melody
+  expect session.exclusions.vetoes.size == 500
+}

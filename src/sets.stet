@@ -13,9 +13,17 @@ pub data Member { name: Name, profile: Profile }
 // `distance` is that of the example's closest passage.
 pub data Pairing { example: Member, distance: Size, control: Member }
 
-// The names refer to the corpus at `version`. With the query and the likeness, that's all it takes
-// to make the set again.
-pub data StimulusSet { version: Version, query: Query, likeness: Likeness, pairs: List<Pairing> }
+// The names refer to the corpus at `version`. With the query, the likeness and the choices, that's
+// all it takes to make the set again.
+pub data StimulusSet {
+  version: Version,
+  query: Query,
+  likeness: Likeness,
+  pairs: List<Pairing>,
+
+  // in ASCII order, so that the order of choosing doesn't make a different set
+  vetoes: List<Name> = [],
+}
 
 pub type Sets { by_name: store.Table<Name, StimulusSet> = store.Table(max_rows: max_sets) }
 

@@ -6,6 +6,7 @@ import server/listener
 import ./commands
 import ./controls { NoControls }
 import ./desk { Desk }
+import ./exclusions { RuledOut }
 import ./protocol
 import ./rejection { Rejection }
 
@@ -36,6 +37,7 @@ pub fn handle_connection(edit connection: listener.Connection) {
         Rejection(:unknown_command) => return send(edit connection, error_line(:unknown_command))
         Rejection(reason) => error_line(reason)
         NoControls(left) => "{error_line(:no_controls)} {left.examples.join(" ")}"
+        RuledOut(barred) => "{error_line(:ruled_out)} {barred.names.join(" ")}"
         error.Error(failure) => {
           Log.line("can't save a change: {failure}")
           error_line(if failure.had_no_effect() { :not_saved } else { :maybe_saved })
