@@ -22,11 +22,36 @@ pub fn Session.unveto(edit self, name: Name) {
 fn Session.exclude(edit self, take wider: Exclusions) {
   ruled_out = wider.tunes()
   if @examples.any(example => ruled_out.has(example.melody.notes)) { fail Rejection.in_use }
+  if @pins.any((_, pin) => ruled_out.has(pin.melody.notes)) { fail Rejection.in_use }
   if wider.vetoes.size > max_vetoes { fail Rejection.too_many_choices }
 
   @exclusions = wider
   @controls = none
 }
+
+// ## Pinning
+
+// The likeness isn't known yet, so it's only checked when controls are asked for.
+pub fn Session.pin(edit self, example: Name, name: Name) {
+  if not @examples.any(hit => hit.melody.name == example) { fail Rejection.not_selected }
+  if @pins.get(example)?.melody.name == name { return }
+
+  [control] = @melodies_named([name]) else panic("a version has no name twice")
+  if @results.hits.any(hit => hit.melody.name == name) { fail Rejection.has_phrase }
+  if @exclusions.tunes().has(control.notes) { fail RuledOut { names: [name] } }
+  other_pins = @pins.filter((pinned, _) => pinned != example)
+  if pinned_tunes(other_pins).has(control.notes) { fail Rejection.in_use }
+
+  @pins[example] = Fingerprinted(control)
+  @controls = none
+}
+
+pub fn Session.unpin(edit self, example: Name) {
+  if @pins.swap_remove(example) is none { fail Rejection.not_chosen }
+  @controls = none
+}
+
+// ## Finding melodies
 
 // Returns each of these melodies once, as it is in the session's version.
 fn Session.melodies_named(self, names: [Name]) -> List<Frozen<Melody>> {

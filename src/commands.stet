@@ -108,6 +108,16 @@ pub fn run(edit desk: Desk, request: Request) -> Text {
       session.unveto(name)
       "OK vetoes={session.exclusions.vetoes.size}"
     }
+    :pin(number, example, control) => {
+      edit session = desk.session(number)
+      session.pin(example, control)
+      "OK pins={session.pins.size}"
+    }
+    :unpin(number, example) => {
+      edit session = desk.session(number)
+      session.unpin(example)
+      "OK pins={session.pins.size}"
+    }
     :choose_controls(number, likeness) => {
       edit session = desk.session(number)
       session = in_background(() => session.with_controls(likeness))

@@ -485,3 +485,80 @@ test "a set shows its vetoes in ASCII order, and has to be committed again with 
     expect rejection("ann", "COMMIT 2 pilot") == "name_taken"
   })
 }
+
+test "a pin fixes an example's control, under the name that was given" {
+  with_server(() => {
+    start_pilot()
+    expect rejection("ann", "PIN 1 e3 z") == "not_selected"
+    expect rejection("ann", "PIN 1 e1 e3") == "has_phrase"
+    expect send("ann", "PIN 1 e2 z") == "OK pins=1"
+    expect send("ann", "PIN 1 e2 a") == "OK pins=1"
+    expect rejection("ann", "PIN 1 e1 z") == "in_use"
+    expect rejection("ann", "VETO 1 z") == "in_use"
+    expect names_refused("CONTROLS 1 0 3") == "no_controls: e2"
+    expect pairs_from("CONTROLS 1 25 3") == "e1=wide e2=a"
+  })
+}
+
+test "a pin is refused for the first reason that applies" {
+  with_server(() => {
+    start_pilot()
+    send_all("ann", ["LOAD late 60:1 60:1 60:1", "VETO 1 e3 z"])
+    expect rejection("ann", "PIN 1 e3 nobody") == "not_selected"
+    expect rejection("ann", "PIN 1 e1 late") == "no_melody"
+    expect rejection("ann", "PIN 1 e1 e3") == "has_phrase"
+    expect names_refused("PIN 1 e1 a") == "ruled_out: a"
+  })
+}
+
+test "a pin that's outside the likeness still keeps its tune from the other examples" {
+  with_server(() => {
+    start_pilot()
+    send_all("ann", ["PIN 1 e2 a"])
+    expect names_refused("CONTROLS 1 0 0") == "no_controls: e1 e2"
+  })
+}
+
+const pilot_set = """
+  SEARCH @9 interval 0 60:1 62:1 64:1
+  LIKENESS 25 3
+  VETO four
+  VETO wider
+  PIN e2 a
+  PAIR e1 wide distance=0 lengths=3,3 ranges=4,5
+  PAIR e2 a distance=0 lengths=4,3 ranges=4,4
+  OK version=9 pairs=2
+  """
+
+fn commit_pilot() {
+  start_pilot()
+  expect send("ann", "PIN 1 e2 a") == "OK pins=1"
+  expect send("ann", "VETO 1 wider four") == "OK vetoes=2"
+  expect pairs_from("CONTROLS 1 25 3") == "e1=wide e2=a"
+
+  // Repeating a choice keeps the controls.
+  expect send("ann", "PIN 1 e2 a") == "OK pins=1"
+  expect send("ann", "VETO 1 four") == "OK vetoes=2"
+  expect send("ann", "COMMIT 1 pilot") == "OK version=9 pairs=2"
+}
+
+test "a set shows its pins, and dropping an example drops its pin" {
+  with_server(() => {
+    commit_pilot()
+    expect send("ann", "SET pilot") == pilot_set
+    expect send("ann", "DROP 1 e2") == "OK examples=1"
+    expect rejection("ann", "UNPIN 1 e2") == "not_chosen"
+  })
+}
+
+test "pinning the control that an example had anyway makes a different set" {
+  with_server(() => {
+    commit_pilot()
+    expect send("ann", "PIN 1 e1 wide") == "OK pins=2"
+    expect rejection("ann", "COMMIT 1 pilot") == "controls_needed"
+    expect pairs_from("CONTROLS 1 25 3") == "e1=wide e2=a"
+    expect rejection("ann", "COMMIT 1 pilot") == "name_taken"
+    send_all("ann", ["COMMIT 1 both"])
+    expect send("ann", "SET both").contains("\nPIN e1 wide\nPIN e2 a\nPAIR ")
+  })
+}

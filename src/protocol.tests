@@ -58,6 +58,9 @@ test "a melody's notes read back as they're shown" (notes: Notes) {
 }
 
 test "a choice is checked as it's read" {
-  for line in ["VETO 1", "UNVETO 1", "UNVETO 1 a b"] { expect rejection(line) == :bad_arguments }
+  for line in ["VETO 1", "UNVETO 1", "UNVETO 1 a b", "PIN 1 a", "PIN 1 a b c", "UNPIN 1 a b"] {
+    expect rejection(line) == :bad_arguments
+  }
+
   expect rejection("VETO 1 a é") == :bad_name
 }

@@ -16,6 +16,7 @@ pub table Rejection | explanation: Str {
   not_a_match       | "only a match of this session's search can be an example"
   not_selected      | "that melody isn't one of the session's examples"
   too_many_examples | "a session may have 256 examples"
+  has_phrase        | "a match of this session's search can't be a control"
   ruled_out         | "a veto or an avoided set rules out the tunes of these melodies:"
   in_use            | "that tune is one of the session's examples or pinned controls"
   not_chosen        | "the session has no such choice to take back"

@@ -33,16 +33,18 @@ fn step_text(step: Step, melody: [Note]) -> Text {
 // Returns the lines that say how a set was made. The first can be sent back as a command.
 pub fn recipe(set: StimulusSet) -> Text {
   StimulusSet { version, query, likeness, .. } = set
+  pinned = set.pairs.filter(pair => pair.is_pinned)
   "SEARCH @{version} {query.mode.name} {query.tolerance} {notes(query.phrase)}\n"
     + "LIKENESS {likeness.length_percent} {likeness.range_semitones}\n"
     + set.vetoes.map(name => "VETO {name}\n").join("")
+    + pinned.map(pair => "PIN {pair.example.name} {pair.control.name}\n").join("")
 }
 
 // Returns a line for each pair.
 pub fn pairs(pairings: [Pairing]) -> Text {
   var lines = ""
   for pairing in pairings {
-    Pairing { example, distance, control } = pairing
+    Pairing { example, distance, control, .. } = pairing
     lines.add("PAIR {example.name} {control.name} distance={distance}")
     lines.add(" lengths={example.profile.length},{control.profile.length}")
     lines.add(" ranges={example.profile.range},{control.profile.range}\n")

@@ -8,6 +8,7 @@ import ./exclusions { Exclusions, max_vetoes, RuledOut }
 import ./matching { lacks_phrase }
 import ./melody { has_distinct_names, Melody, Name }
 import ./pattern { Pattern, Query }
+import ./pinning { pinned_tunes, Pins }
 import ./rejection { Rejection }
 import ./search { Hit, is_distance, Results }
 import ./sets { Member, Pairing, StimulusSet }
@@ -23,6 +24,7 @@ pub type Session {
   pub readonly position: Size = 0,        // the number of hits that the cursor has passed
   pub readonly examples: List<Hit> = [],  // in the order of the hits
   pub readonly exclusions: Exclusions = Exclusions {},
+  pub readonly pins: Pins = Map(),
   // none until they're asked for, and after the examples or the choices change
   pub readonly controls: Controls? = none,
 }
@@ -160,6 +162,7 @@ pub fn Session.drop(edit self, name: Name) {
   spec was = @examples
   @examples.retain(example => example.melody.name != name)
   proof dropping_keeps_order(@results.hits, was, @examples, name)
+  @pins.swap_remove(name)
   @controls = none
 }
 
@@ -196,7 +199,7 @@ pub fn Session.with_controls(self, likeness: Likeness) -> Session {
   if @examples.is_empty() { fail Rejection.no_examples }
   ruled_out = @exclusions.tunes()
   candidates = @results.others.filter(other => not ruled_out.has(other.notes))
-  melodies = controls.choose(@examples.map(example => example.melody), candidates, likeness)
+  melodies = pinning.choose(@examples.map(example => example.melody), @pins, candidates, likeness)
   Session { ..self, controls: Controls { likeness, melodies } }
 }
 
@@ -230,6 +233,7 @@ pub fn Session.to_set(self) -> StimulusSet {
     example: member(@examples[i].melody.value),
     distance: @examples[i].distance,
     control: member(melodies[i].value),
+    is_pinned: @pins.has(@examples[i].melody.name),
   })
 
   vetoes = @exclusions.vetoes.keys().sorted()

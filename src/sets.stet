@@ -11,7 +11,7 @@ const max_sets = 10_000
 pub data Member { name: Name, profile: Profile }
 
 // `distance` is that of the example's closest passage.
-pub data Pairing { example: Member, distance: Size, control: Member }
+pub data Pairing { example: Member, distance: Size, control: Member, is_pinned: Bool = false }
 
 // The names refer to the corpus at `version`. With the query, the likeness and the choices, that's
 // all it takes to make the set again.
