@@ -19,11 +19,26 @@ pub fn Session.unveto(edit self, name: Name) {
   @controls = none
 }
 
+// `melodies` are the set's examples and controls, as they were in its version.
+pub fn Session.avoid(edit self, set: Name, melodies: [Frozen<Melody>]) {
+  if @exclusions.avoided.has(set) { return }
+
+  var wider = copy @exclusions
+  wider.avoided[set] = melodies.map(melody => Fingerprinted(melody))
+  @exclude(wider)
+}
+
+pub fn Session.unavoid(edit self, set: Name) {
+  if @exclusions.avoided.swap_remove(set) is none { fail Rejection.not_chosen }
+  @controls = none
+}
+
 fn Session.exclude(edit self, take wider: Exclusions) {
   ruled_out = wider.tunes()
   if @examples.any(example => ruled_out.has(example.melody.notes)) { fail Rejection.in_use }
   if @pins.any((_, pin) => ruled_out.has(pin.melody.notes)) { fail Rejection.in_use }
   if wider.vetoes.size > max_vetoes { fail Rejection.too_many_choices }
+  if wider.avoided.size > max_avoided_sets { fail Rejection.too_many_choices }
 
   @exclusions = wider
   @controls = none

@@ -108,6 +108,16 @@ pub fn run(edit desk: Desk, request: Request) -> Text {
       session.unveto(name)
       "OK vetoes={session.exclusions.vetoes.size}"
     }
+    :avoid(number, set) => {
+      edit session = desk.session(number)
+      session.avoid(set, database.state().melodies_of_set(set))
+      "OK avoided={session.exclusions.avoided.size}"
+    }
+    :unavoid(number, set) => {
+      edit session = desk.session(number)
+      session.unavoid(set)
+      "OK avoided={session.exclusions.avoided.size}"
+    }
     :pin(number, example, control) => {
       edit session = desk.session(number)
       session.pin(example, control)

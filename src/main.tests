@@ -546,6 +546,7 @@ test "a set shows its pins, and dropping an example drops its pin" {
   with_server(() => {
     commit_pilot()
     expect send("ann", "SET pilot") == pilot_set
+    expect rejection("ann", "AVOID 1 pilot") == "in_use"
     expect send("ann", "DROP 1 e2") == "OK examples=1"
     expect rejection("ann", "UNPIN 1 e2") == "not_chosen"
   })
@@ -560,5 +561,84 @@ test "pinning the control that an example had anyway makes a different set" {
     expect rejection("ann", "COMMIT 1 pilot") == "name_taken"
     send_all("ann", ["COMMIT 1 both"])
     expect send("ann", "SET both").contains("\nPIN e1 wide\nPIN e2 a\nPAIR ")
+  })
+}
+
+const main_set = """
+  SEARCH @12 interval 0 60:1 62:1 64:1
+  LIKENESS 0 3
+  AVOID pilot
+  PAIR e3 wide distance=0 lengths=3,3 ranges=4,6
+  OK version=12 pairs=1
+  """
+
+// `wide` becomes another tune, and `moved` is a copy of the one that the pilot had.
+fn commit_main_study() {
+  commit_pilot()
+  send_all("ann", ["REMOVE wide", "LOAD wide 66:1 62:1 60:1", "LOAD moved 70:2 67:2 65:2"])
+  expect send("ann", search_rise) == "OK session=2 version=12 matches=4"
+  expect rejection("ann", "AVOID 2 nothing") == "no_set"
+  expect send("ann", "AVOID 2 pilot") == "OK avoided=1"
+  expect names_refused("SELECT 2 e1b e3 e2") == "ruled_out: e1b e2"
+  expect send("ann", "SELECT 2 e3") == "OK examples=1"
+  expect rejection("ann", "PIN 2 e3 moved") == "ruled_out"
+  expect pairs_from("CONTROLS 2 0 3") == "e3=wide"
+  expect send("ann", "COMMIT 2 main") == "OK version=12 pairs=1"
+}
+
+test "avoiding a set rules out its tunes as they were, whatever has become of their names" {
+  with_server(() => {
+    commit_main_study()
+    expect send("ann", "SET main") == main_set
+  })
+}
+
+test "a later set can be avoided, and its own choices don't carry over" {
+  with_server(() => {
+    commit_main_study()
+    expect send("ann", pilot_set.lines()[0]) == "OK session=3 version=9 matches=4"
+    expect send("ann", "AVOID 3 main") == "OK avoided=1"
+    expect rejection("ann", "SELECT 3 e3") == "ruled_out"
+    expect send("ann", "SELECT 3 e1") == "OK examples=1"
+    expect send("ann", "PIN 3 e1 wide") == "OK pins=1"
+    expect send("ann", "UNAVOID 3 main") == "OK avoided=0"
+    expect rejection("ann", "UNAVOID 3 main") == "not_chosen"
+    expect send("ann", "SELECT 3 e3") == "OK examples=2"
+    expect pairs_from("CONTROLS 3 0 3") == "e1=wide e3=z"
+    expect send("ann", "UNPIN 3 e1") == "OK pins=0"
+  })
+}
+
+test "choices survive a restart, and make the same set in another order" {
+  with_server(() => {
+    commit_main_study()
+    power_loss()
+    start([])
+    expect send("bo", "SET pilot") == pilot_set
+    expect send("bo", "SET main") == main_set
+
+    send_all("bo", [pilot_set.lines()[0], "VETO 1 four", "SELECT 1 e2 e1", "PIN 1 e2 a"])
+    send_all("bo", ["VETO 1 wider"])
+    pairs = send("bo", "CONTROLS 1 25 3")
+    expect send("bo", "COMMIT 1 pilot") == "OK version=9 pairs=2"
+    send_all("bo", ["UNVETO 1 wider"])
+    expect send("bo", "CONTROLS 1 25 3") == pairs
+    expect rejection("bo", "COMMIT 1 pilot") == "name_taken"
+  })
+}
+
+test "a set that's avoided while it's committed and its tunes are removed is avoided whole or not" {
+  with_server(() => {
+    start_pilot()
+    expect pairs_from("CONTROLS 1 0 3") == "e1=z e2=four"
+    send_all("bo", [search_rise])
+    requests = [("ann", "COMMIT 1 pilot"), ("bo", "AVOID 1 pilot"), ("cy", "REMOVE z")]
+    replies = simulate(only: [], () => tasks.map(requests, ((who, request)) => send(who, request)))
+
+    is_avoided = replies[1] == "OK avoided=1"
+    expect is_avoided or replies[1].starts_with("ERR no_set")
+    send_all("bo", ["SELECT 1 e3"])
+    expect send("bo", "CONTROLS 1 0 3")
+      .starts_with("PAIR e3 {if is_avoided { "wide" } else { "z" }} ")
   })
 }

@@ -19,6 +19,8 @@ pub type Request =
   | drop(session: Int, name: Name)
   | veto(session: Int, names: List<Name>)
   | unveto(session: Int, name: Name)
+  | avoid(session: Int, set: Name)
+  | unavoid(session: Int, set: Name)
   | pin(session: Int, example: Name, control: Name)
   | unpin(session: Int, example: Name)
   | choose_controls(session: Int, likeness: Likeness)
@@ -45,6 +47,8 @@ pub fn parse(line: [u8]) -> Request {
     ["DROP", session, name] => :drop(parse_number(session), parse_name(name))
     ["VETO", session, _, ..] => :veto(parse_number(session), parse_names(words[2..]))
     ["UNVETO", session, name] => :unveto(parse_number(session), parse_name(name))
+    ["AVOID", session, set] => :avoid(parse_number(session), parse_name(set))
+    ["UNAVOID", session, set] => :unavoid(parse_number(session), parse_name(set))
     ["PIN", session, example, control] =>
       :pin(parse_number(session), parse_name(example), parse_name(control))
     ["UNPIN", session, example] => :unpin(parse_number(session), parse_name(example))
@@ -61,7 +65,8 @@ pub fn parse(line: [u8]) -> Request {
 
 fn is_command(word: Str) -> Bool {
   word is "LOAD" | "REMOVE" | "CORPUS" | "MELODY" | "SEARCH" | "NEXT" | "SELECT" | "DROP" | "VETO"
-    | "UNVETO" | "PIN" | "UNPIN" | "CONTROLS" | "COMMIT" | "CLOSE" | "SET" | "SETS"
+    | "UNVETO" | "AVOID" | "UNAVOID" | "PIN" | "UNPIN" | "CONTROLS" | "COMMIT" | "CLOSE" | "SET"
+    | "SETS"
 }
 
 fn parse_number(word: Str) -> Int { word.parse_digits(10) else fail Rejection.bad_number }

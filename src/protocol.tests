@@ -62,5 +62,6 @@ test "a choice is checked as it's read" {
     expect rejection(line) == :bad_arguments
   }
 
+  for line in ["AVOID 1", "AVOID 1 a b", "UNAVOID 1"] { expect rejection(line) == :bad_arguments }
   expect rejection("VETO 1 a é") == :bad_name
 }

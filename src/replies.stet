@@ -36,6 +36,7 @@ pub fn recipe(set: StimulusSet) -> Text {
   pinned = set.pairs.filter(pair => pair.is_pinned)
   "SEARCH @{version} {query.mode.name} {query.tolerance} {notes(query.phrase)}\n"
     + "LIKENESS {likeness.length_percent} {likeness.range_semitones}\n"
+    + set.avoided.map(name => "AVOID {name}\n").join("")
     + set.vetoes.map(name => "VETO {name}\n").join("")
     + pinned.map(pair => "PIN {pair.example.name} {pair.control.name}\n").join("")
 }

@@ -4,7 +4,7 @@ part choices, proofs/session
 
 import ./controls { Likeness, max_examples, profile_of }
 import ./corpus { Corpus, Version }
-import ./exclusions { Exclusions, max_vetoes, RuledOut }
+import ./exclusions { Exclusions, max_avoided_sets, max_vetoes, RuledOut }
 import ./matching { lacks_phrase }
 import ./melody { has_distinct_names, Melody, Name }
 import ./pattern { Pattern, Query }
@@ -77,7 +77,7 @@ pub spec fn are_controls_for(examples: [Hit], results: Results, chosen: Controls
 
 // ## The search and its cursor
 
-// `melodies` are those of the corpus at `version`. The session never looks at the corpus again.
+// `melodies` are those of the corpus at `version`. The session never searches the corpus again.
 pub fn Session.new(query: Query, version: Version, melodies: [Frozen<Melody>]) -> Session {
   claim result.query == query and result.version == version
   claim result.results.value == search.search(Pattern(query), melodies)
@@ -236,8 +236,9 @@ pub fn Session.to_set(self) -> StimulusSet {
     is_pinned: @pins.has(@examples[i].melody.name),
   })
 
+  avoided = @exclusions.avoided.keys().sorted()
   vetoes = @exclusions.vetoes.keys().sorted()
-  StimulusSet { version: @version, query: @query, likeness, vetoes, pairs }
+  StimulusSet { version: @version, query: @query, likeness, pairs, avoided, vetoes }
 }
 
 spec fn describes(listed: Member, melody: Melody) -> Bool {

@@ -61,3 +61,14 @@ test "a session may have 500 vetoes, and that's the last reason to refuse one" {
   expect session.veto(["other-500", "hit-1", "nobody"]) fails :no_melody
   expect session.exclusions.vetoes.size == 500
 }
+
+test "a session may avoid 50 sets, and that's the last reason to refuse one" {
+  var session = session_of(1, 0)
+  session.select(["hit-0"])
+  heard = [Frozen.of(melody_of("heard", [60, 61]))]
+  for i in 0..50 { session.avoid("set-{i}", heard) }
+  session.avoid("set-0", heard)
+  expect session.avoid("another", heard) fails :too_many_choices
+  expect session.avoid("another", [Frozen.of(melody_of("copy", [70, 72]))]) fails :in_use
+  expect session.exclusions.avoided.size == 50
+}

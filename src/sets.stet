@@ -21,7 +21,8 @@ pub data StimulusSet {
   likeness: Likeness,
   pairs: List<Pairing>,
 
-  // in ASCII order, so that the order of choosing doesn't make a different set
+  // These are in ASCII order, so that the order of choosing doesn't make a different set.
+  avoided: List<Name> = [],
   vetoes: List<Name> = [],
 }
 

@@ -5,7 +5,7 @@ import server/store
 import ./corpus { Corpus }
 import ./rejection { Rejection }
 import ./sets { Sets }
-import ./melody { Melody }
+import ./melody { Melody, Name }
 
 pub type State { pub corpus: Corpus = Corpus.new(), pub sets: Sets = Sets.new() }
 
@@ -25,6 +25,15 @@ pub State is saved_state.Stored {
     keeps_sets = after.sets.keeps_history(before.sets)
     tx.guard_rule("a committed set never changes", keeps_sets)
     proved require keeps_sets and after.sets.has_sets_of(before.sets)
+  }
+}
+
+// Returns a committed set's examples and controls, as they were in its version.
+pub fn State.melodies_of_set(self, name: Name) -> List<Frozen<Melody>> {
+  set = @sets.get(name)
+  members = set.pairs.map(pair => pair.example) + set.pairs.map(pair => pair.control)
+  members.map(member => @corpus.melody(member.name, set.version)) catch _ {
+    panic("a set's version has its melodies")
   }
 }
 
