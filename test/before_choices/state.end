@@ -1,0 +1,2 @@
+
+2256854913 3204 14 2 2013

@@ -1,0 +1,1 @@
+n¡0õ¡0¼!¯ì€õå“¥þ±ÌkV07aêG/«<”
