@@ -1,6 +1,7 @@
 // These tests run requests on a real store, without a connection.
 import system { FakeDisk, FakeEnv }
 import ./controls { Likeness, NoControls, Profile }
+import ./exclusions { RuledOut }
 import ./melody { Note, Pitch }
 import ./model
 import ./protocol
@@ -13,7 +14,8 @@ fn ask(edit desk: Desk, line: Str) -> Text {
   run(edit desk, protocol.parse(line)) catch e {
     match e {
       Rejection(reason) => "ERR {reason.name}"
-      NoControls(_) => "ERR no_controls"
+      NoControls(left) => "ERR no_controls {left.examples.join(" ")}"
+      RuledOut(barred) => "ERR ruled_out {barred.names.join(" ")}"
       else => panic("the store failed")
     }
   }
@@ -102,11 +104,11 @@ test "a saved set with two copies as its controls is shown as it was" {
 
 // ## A study, against plain lists
 
-type Title = a | b | c | d | e | f
-type Tune = exact | near | flat | wide | short | low
+type Title = a | b | c | d | e | f | g | h
+type Tune = exact | near | flat | wide | short | low | high | late
 
-// Two tunes have the phrase. Of the rest, only `flat` and its copy `low` are within 0% and 4
-// semitones of those.
+// `exact`, its copy `high`, `near` and `late` have the phrase. Of the rest, only `flat` and its
+// copy `low` are within 0% and 4 semitones of those.
 fn pitches(tune: Tune) -> List<Pitch> {
   match tune {
     :exact => [50, 52, 54, 50]
@@ -115,6 +117,8 @@ fn pitches(tune: Tune) -> List<Pitch> {
     :wide => [60, 70, 80, 90]
     :short => [60, 60]
     :low => [40, 40, 40, 40]
+    :high => [80, 82, 84, 80]
+    :late => [50, 52, 54, 51]
   }
 }
 
@@ -126,6 +130,18 @@ fn Row.distance(self) -> Int {
   model.distance(:interval, pitched([60, 62, 64, 60]), @notes())
 }
 
+fn Row.is_among(self, rows: [Row]) -> Bool {
+  rows.any(it => model.are_copies(it.notes(), @notes()))
+}
+
+type Choice =
+  | veto(Title, Title)
+  | unveto(Title)
+  | avoid(set: u8)
+  | unavoid(set: u8)
+  | pin(example: u8, control: Title)
+  | unpin(Title)
+
 type Action =
   | load(Row)
   | remove(Title)
@@ -135,18 +151,29 @@ type Action =
   | drop(Title)
   | controls(is_strict: Bool)
   | commit
+  | choose(Choice)
 
-type Actions = List<Action> where it.size <= 30
+type Actions = List<Action> where it.size <= 40
 
-// Every version of the corpus, the latest session, and the text of each committed set.
+// What SET shows, and the examples and controls.
+data Shown { text: Text, rows: List<Row> }
+
+data Choices {
+  vetoes: Set<Title> = Set(),
+  avoided: Set<Int> = Set(),
+  pins: Map<Title, Row> = Map(),
+}
+
+// Every version of the corpus, the latest session, and each committed set.
 data Study {
   versions: List<List<Row>> = [[]],
   session: Int = 0,
   version: Size = 0,
   unseen: List<Row> = [],
   examples: List<Row> = [],
-  set: Text? = none,
-  committed: List<Text> = [],
+  choices: Choices = Choices {},
+  set: Shown? = none,
+  committed: List<Shown> = [],
 }
 
 const phrase_words = "interval 1 60:1 62:1 64:1 60:1"
@@ -154,6 +181,15 @@ const phrase_words = "interval 1 60:1 62:1 64:1 60:1"
 fn Study.hits(self) -> List<Row> {
   rows = @versions[@version]
   rows.filter(row => row.distance() == 0) + rows.filter(row => row.distance() == 1)
+}
+
+fn Study.row(self, title: Title) -> Row? {
+  @versions[@version].first_where(it => it.title == title)
+}
+
+fn Study.ruled_out(self, choices: Choices) -> List<Row> {
+  choices.vetoes.filter_map(title => @row(title))
+    + choices.avoided.keys().flat_map(number => @committed[number].rows)
 }
 
 // Takes the action in the study and on the desk, and compares them.
@@ -181,7 +217,7 @@ fn Study.act(edit self, edit desk: Desk, action: Action) {
     :search(versions_back) => {
       @session += 1
       @version = @versions.size - 1 - versions_back % @versions.size
-      (@unseen, @examples, @set) = (@hits(), [], none)
+      (@unseen, @examples, @choices, @set) = (@hits(), [], Choices {}, none)
       expect ask(edit desk, "SEARCH @{@version} {phrase_words}")
         == "OK session={@session} version={@version} matches={@unseen.size}"
     }
@@ -197,11 +233,16 @@ fn Study.act(edit self, edit desk: Desk, action: Action) {
     }
     :select(first, second) => {
       reply = ask(edit desk, "SELECT {@session} {first} {second}")
-      if [first, second].all(title => @hits().any(it => it.title == title)) {
+      barred = Set.of([first, second])
+        .keys()
+        .filter(title => @row(title) is some(row) and row.is_among(@ruled_out(@choices)))
+      if not [first, second].all(title => @hits().any(it => it.title == title)) {
+        expect reply == "ERR not_a_match"
+      } else if not barred.is_empty() {
+        expect reply == "ERR ruled_out {barred.map(title => "{title}").join(" ")}"
+      } else {
         @set_examples(@hits().filter(it => @examples.has(it) or [first, second].has(it.title)))
         expect reply == "OK examples={@examples.size}"
-      } else {
-        expect reply == "ERR not_a_match"
       }
     }
     :drop(title) => {
@@ -209,18 +250,83 @@ fn Study.act(edit self, edit desk: Desk, action: Action) {
       expect ask(edit desk, "DROP {@session} {title}")
         == if rest == @examples { "ERR not_selected" } else { "OK examples={rest.size}" }
       @set_examples(rest)
+      @choices.pins.swap_remove(title)
     }
     :controls(is_strict) => @ask_for_controls(edit desk, is_strict)
     :commit => {
       reply = ask(edit desk, "COMMIT {@session} set-{@committed.size}")
-      if @set is some(text) {
-        @committed.push(text + reply)
+      if @set is some(shown) {
+        @committed.push(Shown { ..shown, text: shown.text + reply })
         expect reply == "OK version={@version} pairs={@examples.size}"
       } else {
         expect reply == "ERR controls_needed"
       }
     }
+    :choose(choice) => @choose(edit desk, choice)
   }
+}
+
+fn Study.choose(edit self, edit desk: Desk, choice: Choice) {
+  var after = copy @choices, refusal: Text? = none
+  request = match choice {
+    :veto(first, second) => {
+      if @row(first) is none or @row(second) is none { refusal = "no_melody" }
+      after.vetoes.extend([first, second])
+      "VETO {@session} {first} {second}"
+    }
+    :unveto(title) => {
+      if not after.vetoes.swap_remove(title) { refusal = "not_chosen" }
+      "UNVETO {@session} {title}"
+    }
+    :avoid(drawn) => {
+      number = drawn % (@committed.size + 1)
+      if number == @committed.size { refusal = "no_set" } else { after.avoided.add(number) }
+      "AVOID {@session} set-{number}"
+    }
+    :unavoid(drawn) => {
+      number = drawn % (@committed.size + 1)
+      if not after.avoided.swap_remove(number) { refusal = "not_chosen" }
+      "UNAVOID {@session} set-{number}"
+    }
+    :pin(drawn, control) => {
+      example = @examples.get(drawn % (@examples.size + 1))?.title else Title.a
+      refusal = @pin_refusal(example, control)
+      if @row(control) is some(row) { after.pins[example] = row }
+      "PIN {@session} {example} {control}"
+    }
+    :unpin(title) => {
+      if after.pins.swap_remove(title) is none { refusal = "not_chosen" }
+      "UNPIN {@session} {title}"
+    }
+  }
+
+  if refusal is none
+      and (@examples + after.pins.values()).any(it => it.is_among(@ruled_out(after))) {
+    refusal = "in_use"
+  }
+
+  reply = ask(edit desk, request)
+  if refusal is some(reason) {
+    expect reply == "ERR {reason}"
+    return
+  }
+
+  expect reply == match choice {
+    :veto(_, _) | :unveto(_) => "OK vetoes={after.vetoes.size}"
+    :avoid(_) | :unavoid(_) => "OK avoided={after.avoided.size}"
+    :pin(_, _) | :unpin(_) => "OK pins={after.pins.size}"
+  }
+
+  if after != @choices { (@choices, @set) = (after, none) }
+}
+
+fn Study.pin_refusal(self, example: Title, control: Title) -> Text? {
+  if not @examples.any(it => it.title == example) { return "not_selected" }
+  row = @row(control) else return "no_melody"
+  if @hits().has(row) { return "has_phrase" }
+  if row.is_among(@ruled_out(@choices)) { return "ruled_out {control}" }
+  if @choices.pins.any((other, pin) => other != example and row.is_among([pin])) { return "in_use" }
+  none
 }
 
 fn Study.set_examples(edit self, examples: [Row]) {
@@ -230,46 +336,113 @@ fn Study.set_examples(edit self, examples: [Row]) {
 fn Study.ask_for_controls(edit self, edit desk: Desk, is_strict: Bool) {
   likeness = if is_strict { "0 4" } else { "100 127" }
   reply = ask(edit desk, "CONTROLS {@session} {likeness}")
-  rows = @versions[@version]
-  var unused = Set.of(
-    rows
-      .filter(row => row.distance() > 1 and (row.tune is :flat | :low or not is_strict))
-      .filter(row => rows.first_where(it => model.are_copies(it.notes(), row.notes())) == row)
-      .map(row => "{row.title}")
-  )
+  (rows, pins) = (@versions[@version], @choices.pins)
+  similar = rows.filter(row => row.distance() > 1 and (row.tune is :flat | :low or not is_strict))
+  var unused = similar
+    .filter(row => rows.first_where(it => row.is_among([it])) == row)
+    .filter(row => not row.is_among(@ruled_out(@choices) + pins.values()))
+  unlike = pins.filter((_, pin) => not similar.has(pin)).keys()
+  shortfall = max(@examples.size - pins.size - unused.size, 0)
+
   if @examples.is_empty() {
     expect reply == "ERR no_examples"
-  } else if unused.size < @examples.size {
-    expect reply == "ERR no_controls"
+  } else if unlike.size + shortfall > 0 {
+    named = @examples.map(it => it.title).filter(title => reply.words().has(title.name))
+    expect reply == "ERR no_controls {named.map(title => "{title}").join(" ")}"
+    expect Set.of(named.filter(title => pins.has(title))) == Set.of(unlike)
+    expect named.size == unlike.size + shortfall
   } else {
     lines = reply.lines()
+    var heard = copy @examples
     for i, example in @examples {
       words = lines[i].words().list()
       expect words[1] == example.title.name and words[3] == "distance={example.distance()}"
-      expect unused.has(words[2])
-      unused.swap_remove(words[2])
+      control = rows.first_where(it => it.title.name == words[2]) else panic("no such control")
+      expect if pins.get(example.title) is some(pin) { control == pin } else { unused.has(control) }
+      unused.retain(it => it != control)
+      heard.push(control)
     }
 
     expect lines[@examples.size..] == ["OK pairs={@examples.size}"]
     pairs = lines[..@examples.size].join("\n")
-    @set = "SEARCH @{@version} {phrase_words}\nLIKENESS {likeness}\n{pairs}\n"
+    text = "SEARCH @{@version} {phrase_words}\nLIKENESS {likeness}\n{@choice_lines()}{pairs}\n"
+    @set = Shown { text, rows: heard }
   }
 }
 
-test "a study agrees with plain lists, and its sets stay as they were shown" (actions: Actions) {
+fn Study.choice_lines(self) -> Text {
+  lines = @choices.avoided.map(number => "AVOID set-{number}\n").sorted()
+    + @choices.vetoes.map(title => "VETO {title}\n").sorted()
+    + @examples.filter_map(
+      it => @choices.pins.get(it.title).map(pin => "PIN {it.title} {pin.title}\n")
+    )
+  lines.join("")
+}
+
+// Reads a set's text from the bottom up, so its choices are made in the opposite order.
+fn make_again(name: Str, text: Str) {
+  var desk = Desk()
+  lines = text.lines()
+  expect ask(edit desk, lines[0]).starts_with("OK session=1 ")
+  for line in lines.reversed() {
+    request = match line.words().list()[..] {
+      ["PAIR", example, ..] => "SELECT 1 {example}"
+      ["PIN", example, control] => "PIN 1 {example} {control}"
+      [command, chosen] => "{command} 1 {chosen}"
+      ["LIKENESS", percent, semitones] => "CONTROLS 1 {percent} {semitones}"
+      else => continue
+    }
+
+    expect not ask(edit desk, request).starts_with("ERR")
+  }
+
+  expect ask(edit desk, "COMMIT 1 {name}") == lines[lines.size - 1]
+}
+
+// Loads each tune, takes the actions, and checks every set and version that they made.
+fn check_study(actions: [Action]) {
   with saved_state.Store = database.open_in("data") {
     var study = Study {}, desk = Desk()
     for i, tune in Tune.all {
       study.act(edit desk, :load(Row { title: Title.all[i], tune }))
     }
 
-    // Generated actions would seldom get as far as a set by themselves.
-    opening: List<Action> = [:search(0), :select(:a, :b), :controls(false), :commit]
-    for action in opening + actions + [:commit] { study.act(edit desk, action) }
+    for action in actions { study.act(edit desk, action) }
 
-    for i, text in study.committed { expect ask(edit desk, "SET set-{i}") == text }
+    for i, shown in study.committed {
+      expect ask(edit desk, "SET set-{i}") == shown.text
+      make_again("set-{i}", shown.text)
+    }
+
     for version, rows in study.versions {
       expect ask(edit desk, "CORPUS @{version}") == "OK version={version} melodies={rows.size}"
     }
   }
+}
+
+// Generated actions would seldom get as far as a set by themselves.
+const first_set: List<Action> = [:search(0), :select(:a, :b), :controls(false), :commit]
+
+test "a study agrees with plain lists, and its sets stay as they were shown" (actions: Actions) {
+  check_study(first_set + actions + [:commit])
+}
+
+type Choosing = List<Choice> where it.size <= 12
+
+test "a second study agrees with plain lists after each of its choices" (
+  first: Title,
+  second: Title,
+  choices: Choosing,
+) {
+  opening: List<Action> = [
+    :search(0),
+    :select(:h, :h),
+    :select(first, first),
+    :select(second, second),
+  ]
+  steps = choices.flat_map(choice => {
+    [Action.choose(choice), :commit, :controls(true), :controls(false), :commit]
+  })
+
+  check_study(first_set + opening + steps)
 }

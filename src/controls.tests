@@ -1,4 +1,6 @@
 import ./melody { Note, Pitch }
+import ./pinning { Pins }
+import ./tune { Fingerprinted }
 import ./samples { numbered_tune }
 
 type SmallLength = Int where 2 <= it <= 7
@@ -126,6 +128,55 @@ test "a refusal names the fewest examples that have to be dropped" (
 
   expect fewest_left_over(rest, candidates, semitones) == 0
   expect examples.size - rest.size == fewest_left_over(examples, candidates, semitones)
+}
+
+// Each of `picks` pins an example to a candidate, unless either has been picked already.
+test "around any pins, the rest are the nearest overall, or the fewest of them are named" (
+  examples: FewShapes,
+  candidates: SomeShapes,
+  picks: List<(u8, u8)>,
+  semitones: SmallRange,
+) {
+  if examples.is_empty() or candidates.is_empty() { return }
+  wanted = tunes("e", examples.map(it => (Int(it.length), Int(it.range))))
+  offered = tunes("c", candidates.map(it => (Int(it.length), Int(it.range))))
+  var pins = Pins(), picked = Set<Int>(), unlike = Set<Name>()
+  for (one, other) in picks.first_items(3) {
+    (i, j) = (one % examples.size, other % candidates.size)
+    if pins.has(wanted[i].name) or not picked.add(j) { continue }
+    pins[wanted[i].name] = Fingerprinted(offered[j])
+    if least_total([examples[i]], [candidates[j]], 50, semitones) is none {
+      unlike.add(wanted[i].name)
+    }
+  }
+
+  var unpinned = List<Shape>(), free = List<Shape>()
+  for i, shape in examples {
+    if not pins.has(wanted[i].name) { unpinned.push(shape) }
+  }
+
+  for j, shape in candidates {
+    if not picked.has(j) { free.push(shape) }
+  }
+
+  likeness = Likeness { length_percent: 50, range_semitones: semitones }
+  controls = pinning.choose(wanted, pins, offered, likeness) catch left {
+    expect not left.examples.is_empty() and left.examples.is_sorted()
+    expect Set.of(left.examples.filter(name => pins.has(name))) == unlike
+    expect left.examples.size - unlike.size == fewest_left_over(unpinned, free, semitones)
+    return
+  }
+
+  var total = 0
+  for i, control in controls {
+    if pins.get(wanted[i].name) is some(pin) {
+      expect control == pin.melody
+    } else {
+      total += gap(profile_of(wanted[i].value), profile_of(control.value))
+    }
+  }
+
+  expect unlike.is_empty() and least_total(unpinned, free, 50, semitones) == total
 }
 
 type Shift = Int where 0 <= it <= 122
