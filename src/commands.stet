@@ -7,6 +7,7 @@ import ./corpus { Corpus, Version }
 import ./desk { Desk }
 import ./melody { Name }
 import ./pattern { Query }
+import ./pinning { are_pins_without }
 import ./protocol { PageSize, Request }
 import ./rejection { Rejection }
 import ./replies
@@ -53,7 +54,17 @@ pub fn run(edit desk: Desk, request: Request) -> Text {
       and set == made
   }
 
+  // What's avoided is the saved set that was asked for.
+  claim before Session.avoid(_, set, melodies) {
+    request is :avoid(_, asked)
+      and set == asked
+      and any saved_state.Database<State>.state(_) returned saved {
+        saved.are_melodies_of_set(set, melodies)
+      }
+  }
+
   // A request that succeeds has been carried out.
+  claim if succeeds and request is :avoid(_, _) { Session.avoid returned _ }
   claim if succeeds and request is :load(_) { Corpus.load returned _ }
   claim if succeeds and request is :remove(_) { Corpus.remove returned _ }
   claim if succeeds and request is :commit(_, _) { Sets.commit returned _ }
@@ -210,14 +221,27 @@ spec fn is_effect_of(request: Request, number: Int, was: Session, now: Session) 
         == min(was.position + count, was.results.hits.size)
       and now.examples == was.examples
       and now.controls == was.controls
-    :select(named, names) if named == number => now.position == was.position and every name: Name {
-      has_name(now.examples, name) == (has_name(was.examples, name) or names.has(name))
-    }
-    :drop(named, dropped) if named == number => now.position == was.position and every name: Name {
-      has_name(now.examples, name) == (has_name(was.examples, name) and name != dropped)
-    }
+      and now.has_choices_of(was)
+    :select(named, names) if named == number => now.position == was.position
+      and now.has_choices_of(was)
+      and every name: Name {
+        has_name(now.examples, name) == (has_name(was.examples, name) or names.has(name))
+      }
+    :drop(named, dropped) if named == number => now.position == was.position
+      and identical(now.exclusions, was.exclusions)
+      and are_pins_without(was.pins, dropped, now.pins)
+      and every name: Name {
+        has_name(now.examples, name) == (has_name(was.examples, name) and name != dropped)
+      }
+    :veto(named, names) if named == number => now.is_after_veto(was, names)
+    :unveto(named, name) if named == number => now.is_after_unveto(was, name)
+    :avoid(named, set) if named == number => now.is_after_avoid(was, set)
+    :unavoid(named, set) if named == number => now.is_after_unavoid(was, set)
+    :pin(named, example, control) if named == number => now.is_after_pin(was, example, control)
+    :unpin(named, example) if named == number => now.is_after_unpin(was, example)
     :choose_controls(named, likeness) if named == number => now.position == was.position
       and now.examples == was.examples
+      and now.has_choices_of(was)
       and now.controls?.likeness == likeness
     else => identical(now, was)
   }

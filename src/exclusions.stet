@@ -1,6 +1,6 @@
 // The tunes that a session has ruled out.
-import ./melody { Name }
-import ./tune { Fingerprinted, TuneSet }
+import ./melody { Name, Note, Notes }
+import ./tune { are_copies, Fingerprinted, TuneSet }
 
 pub const max_vetoes = 500
 pub const max_avoided_sets = 50
@@ -13,13 +13,18 @@ pub data Exclusions {
 // These melodies were asked for, but their tunes are ruled out.
 pub data RuledOut { names: List<Name> }
 
-// This reads no notes, so it's quick however long the melodies are.
 pub fn Exclusions.tunes(self) -> TuneSet {
-  var tunes = TuneSet()
-  for _, vetoed in @vetoes { tunes.add(vetoed) }
-  for _, members in @avoided {
-    for member in members { tunes.add(member) }
-  }
+  claim every notes: Notes { result.covers(notes) == @rule_out(notes) }
 
-  tunes
+  TuneSet(@vetoes.values() + @avoided.values().flat_map(members => members))
+}
+
+// ## What the claims mean
+
+// Whether these notes are a copy of a vetoed melody, or of one in an avoided set.
+pub spec fn Exclusions.rule_out(self, notes: [Note]) -> Bool {
+  (any _, vetoed in @vetoes { are_copies(vetoed.melody.notes, notes) })
+    or any _, members in @avoided {
+      any member in members { are_copies(member.melody.notes, notes) }
+    }
 }

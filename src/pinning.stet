@@ -1,15 +1,13 @@
 // Gives each pinned example its pin, and shares out the other tunes among the rest.
-import ./controls { Likeness, max_examples, NoControls, profile_of }
-import ./melody { Melody, Name }
-import ./tune { Fingerprinted, TuneSet }
+part proofs/pinning
+
+import ./controls { are_controls, has_no_controls, Likeness, max_examples, NoControls, profile_of }
+import ./melody { has_distinct_names, Melody, Name }
+import ./tune {
+  are_copies, copying_is_mutual, Fingerprinted, has_distinct_tunes, is_first_copy, TuneSet,
+}
 
 pub type Pins = Map<Name, Fingerprinted>  // each control, by its example's name
-
-pub fn pinned_tunes(pins: Pins) -> TuneSet {
-  var tunes = TuneSet()
-  for _, pin in pins { tunes.add(pin) }
-  tunes
-}
 
 // Returns a control for each example. A refusal names, in their order, the examples that are unlike
 // their pins, and the fewest of the unpinned.
@@ -20,11 +18,42 @@ pub fn choose(
   likeness: Likeness,
 ) -> List<Frozen<Melody>> {
   require examples.size <= max_examples
+  require every i in 0..examples.size {
+    every j in 0..i { examples[i].name != examples[j].name }
+  }
 
-  taken = pinned_tunes(pins)
-  free = candidates.filter(candidate => not taken.has(candidate.notes))
+  proved require are_pins_among(pins, candidates)
+  proved require every name, _ in pins {
+    any example in examples { example.name == name }
+  }
+
+  claim if succeeds {
+    are_pinned_controls(examples, pins, candidates, likeness, result)
+  }
+
+  claim if succeeds {
+    every i, control in result {
+      pins.has(examples[i].name) or is_first_copy(candidates, control)
+    }
+  }
+
+  claim if fails and has_distinct_names(candidates) {
+    every controls: List<Frozen<Melody>> {
+      not are_pinned_controls(examples, pins, candidates, likeness, controls)
+    }
+  }
+
+  free = TuneSet(pins.values()).leave_out_of(candidates)
   unpinned = examples.filter(example => not pins.has(example.name))
   chosen = controls.choose(unpinned, free, likeness) catch left {
+    prove if has_distinct_names(candidates) {
+      every controls: List<Frozen<Melody>> {
+        not are_pinned_controls(examples, pins, candidates, likeness, controls)
+      }
+    } by {
+      no_way_round_pins(examples, pins, candidates, unpinned, free, likeness)
+    }
+
     fail refusal(examples, pins, likeness, left.examples)
   }
 
@@ -32,7 +61,13 @@ pub fn choose(
     fail refusal(examples, pins, likeness, [])
   }
 
-  examples.map(example => pins.get(example.name)?.melody else chosen[position(unpinned, example)])
+  all = examples.map(
+    example => pins.get(example.name)?.melody else chosen[position(unpinned, example)]
+  )
+  proof pins_and_others_make_a_set(
+    examples, pins, candidates, unpinned, free, likeness, chosen, all,
+  )
+  all
 }
 
 fn is_unlike_pin(example: Melody, pins: Pins, likeness: Likeness) -> Bool {
@@ -54,5 +89,40 @@ fn refusal(
 }
 
 fn position(examples: [Frozen<Melody>], example: Frozen<Melody>) -> Size {
+  claim result < examples.size and examples[result].name == example.name
+
   examples.find_where(other => other.name == example.name) else panic("it's one of them")
+}
+
+// ## What the claims mean
+
+// Each pin is the one candidate of its name, and no two are the same tune.
+pub spec fn are_pins_among(pins: Pins, candidates: [Frozen<Melody>]) -> Bool {
+  every example, pin in pins {
+    candidates.has(pin.melody)
+      and (every candidate in candidates {
+        candidate.name != pin.melody.name or candidate == pin.melody
+      })
+      and every other, its_pin in pins {
+        other == example or not are_copies(its_pin.melody.notes, pin.melody.notes)
+      }
+  }
+}
+
+// These keep every rule for controls, and each pinned example has its pin.
+pub spec fn are_pinned_controls(
+  examples: [Frozen<Melody>],
+  pins: Pins,
+  candidates: [Frozen<Melody>],
+  likeness: Likeness,
+  controls: [Frozen<Melody>],
+) -> Bool {
+  are_controls(examples, candidates, likeness, controls) and every i, example in examples {
+    if pins.get(example.name) is some(pin) { controls[i] == pin.melody }
+  }
+}
+
+pub spec fn are_pins_without(was: Pins, example: Name, now: Pins) -> Bool {
+  not now.has(example)
+    and every other: Name { other == example or now.get(other) == was.get(other) }
 }

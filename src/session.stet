@@ -8,11 +8,13 @@ import ./exclusions { Exclusions, max_avoided_sets, max_vetoes, RuledOut }
 import ./matching { lacks_phrase }
 import ./melody { has_distinct_names, Melody, Name }
 import ./pattern { Pattern, Query }
-import ./pinning { pinned_tunes, Pins }
+import ./pinning { are_pinned_controls, are_pins_among, are_pins_without, Pins }
 import ./rejection { Rejection }
 import ./search { Hit, is_distance, Results }
 import ./sets { Member, Pairing, StimulusSet }
-import ./tune { Fingerprinted, has_distinct_tunes, is_first_copy }
+import ./tune {
+  are_copies, copying_is_mutual, Fingerprinted, has_distinct_tunes, is_first_copy, TuneSet,
+}
 
 // There's a melody for each example, in the same order.
 pub data Controls { likeness: Likeness, melodies: List<Frozen<Melody>> }
@@ -36,13 +38,29 @@ pub type Session {
   claim every example in @examples {
     is_distance(@results.pattern, example.melody.notes, example.distance)
   }
-  claim if @controls is some(chosen) { are_controls_for(@examples, @results.value, chosen) }
+  claim every example in @examples { not @exclusions.rule_out(example.melody.notes) }
+  claim @exclusions.vetoes.size <= 500 and @exclusions.avoided.size <= 50
+  claim every name, vetoed in @exclusions.vetoes {
+    vetoed.melody.name == name and has_melody(@results.value, vetoed.melody)
+  }
+  claim are_pins_among(@pins, @results.others)
+  claim every example, pin in @pins {
+    has_name(@examples, example) and not @exclusions.rule_out(pin.melody.notes)
+  }
+  claim if @controls is some(chosen) {
+    are_controls_for(@examples, @results.value, chosen)
+      and follows_choices(@examples, @results.value, @exclusions, @pins, chosen)
+  }
   claim every method { @has_search_of(old self) }
 
 // ## What the claims mean
 
 pub spec fn Session.has_search_of(self, other: Session) -> Bool {
   @version == other.version and @query == other.query and @results == other.results
+}
+
+pub spec fn Session.has_choices_of(self, other: Session) -> Bool {
+  identical(@exclusions, other.exclusions) and identical(@pins, other.pins)
 }
 
 // Whether the hits and the candidates for controls are, between them, just the melodies of the
@@ -58,6 +76,10 @@ pub spec fn Session.has_searched(self, melody: Melody) -> Bool {
     or any other in @results.others { other.value == melody }
 }
 
+pub spec fn has_melody(results: Results, melody: Frozen<Melody>) -> Bool {
+  results.others.has(melody) or any hit in results.hits { hit.melody == melody }
+}
+
 pub spec fn has_name(hits: [Hit], name: Name) -> Bool {
   any hit in hits { hit.melody.name == name }
 }
@@ -69,10 +91,27 @@ pub spec fn are_controls_for(examples: [Hit], results: Results, chosen: Controls
     and has_distinct_tunes(chosen.melodies)
     and every i, control in chosen.melodies {
       results.others.has(control)
-        and is_first_copy(results.others, control)
         and lacks_phrase(results.pattern, control.notes)
         and chosen.likeness.allows(profile_of(examples[i].melody.value), profile_of(control.value))
     }
+}
+
+// No control is ruled out. Each is its example's pin, or else goes by its tune's first name.
+pub spec fn follows_choices(
+  examples: [Hit],
+  results: Results,
+  exclusions: Exclusions,
+  pins: Pins,
+  chosen: Controls,
+) -> Bool {
+  chosen.melodies.size == examples.size and every i, control in chosen.melodies {
+    not exclusions.rule_out(control.notes)
+      and if pins.get(examples[i].melody.name) is some(pin) {
+        control == pin.melody
+      } else {
+        is_first_copy(results.others, control)
+      }
+  }
 }
 
 // ## The search and its cursor
@@ -87,6 +126,8 @@ pub fn Session.new(query: Query, version: Version, melodies: [Frozen<Melody>]) -
 
   claim if has_distinct_names(melodies) { has_distinct_names(result.results.others) }
   claim result.position == 0 and result.examples.is_empty() and result.controls is none
+  claim result.pins.is_empty()
+  claim result.exclusions.vetoes.is_empty() and result.exclusions.avoided.is_empty()
 
   Session { version, query, results: Frozen.of(search.search(Pattern(query), melodies)) }
 }
@@ -96,7 +137,7 @@ pub fn Session.remaining(self) -> Size { @results.hits.size - @position }
 pub fn Session.advance(edit self, count: Size) {
   require count <= @remaining()
   claim @position == old @position + count
-  claim @examples == old @examples and @controls == old @controls
+  claim @examples == old @examples and @controls == old @controls and @has_choices_of(old self)
 
   @position += count
 }
@@ -107,10 +148,13 @@ pub fn Session.advance(edit self, count: Size) {
 // the cursor has reached it.
 pub fn Session.select(edit self, names: [Name]) {
   claim if fails { identical(self, old self) }
-  claim @position == old @position
+  claim @position == old @position and @has_choices_of(old self)
   claim (fails :not_a_match) == any name in names { not has_name(@results.hits, name) }
   claim if fails {
     fails :not_a_match
+      or (any hit in @results.hits {
+        names.has(hit.melody.name) and @exclusions.rule_out(hit.melody.notes)
+      })
       or @results.hits.count(
         hit => names.has(hit.melody.name) or has_name(@examples, hit.melody.name)
       ) > 256
@@ -137,8 +181,7 @@ pub fn Session.select(edit self, names: [Name]) {
   found = names_of(examples)
   if not names.all(name => found.has(name)) { fail Rejection.not_a_match }
 
-  ruled_out = @exclusions.tunes()
-  barred = names_of(examples.filter(example => ruled_out.has(example.melody.notes)))
+  barred = names_ruled_out(examples, @exclusions)
   if names.any(name => barred.has(name)) {
     fail RuledOut { names: Set.of(names.filter(name => barred.has(name))).keys() }
   }
@@ -156,6 +199,8 @@ pub fn Session.drop(edit self, name: Name) {
     @examples == (old @examples).filter(example => example.melody.name != name)
       and @position == old @position
       and @controls is none
+      and identical(@exclusions, old @exclusions)
+      and are_pins_without(old @pins, name, @pins)
   }
 
   if not @examples.any(example => example.melody.name == name) { fail Rejection.not_selected }
@@ -172,6 +217,17 @@ fn names_of(hits: [Hit]) -> Set<Name> {
   Set.of(hits.map(hit => hit.melody.name))
 }
 
+fn names_ruled_out(hits: [Hit], exclusions: Exclusions) -> Set<Name> {
+  claim every name: Name {
+    result.has(name) == any hit in hits {
+      hit.melody.name == name and exclusions.rule_out(hit.melody.notes)
+    }
+  }
+
+  ruled_out = exclusions.tunes()
+  names_of(hits.filter(hit => ruled_out.has(hit.melody.notes)))
+}
+
 // ## Controls
 
 // Returns this session with new controls for all of its examples.
@@ -180,25 +236,30 @@ pub fn Session.with_controls(self, likeness: Likeness) -> Session {
     result.controls is some(chosen) and chosen.likeness == likeness
   }
 
-  // It refuses only if there are no examples, or no way to give each a different tune.
-  // `is_search_of` shows that the candidates' names are distinct.
+  // It refuses only if there are no examples, or its choices leave no way to give each a different
+  // tune. `is_search_of` shows that the candidates' names are distinct.
   claim if fails and has_distinct_names(@results.others) {
-    @examples.is_empty()
-      or controls.has_no_controls(
-        @examples.map(example => example.melody),
+    @examples.is_empty() or every melodies: List<Frozen<Melody>> {
+      not are_pinned_controls(
+        @examples.map(it => it.melody),
+        @pins,
         @results.others,
         likeness,
-      )
+        melodies,
+      ) or any melody in melodies { @exclusions.rule_out(melody.notes) }
+    }
   }
 
   // Nothing else changes.
   claim if succeeds {
-    result.has_search_of(self) and result.position == @position and result.examples == @examples
+    result.has_search_of(self)
+      and result.position == @position
+      and result.examples == @examples
+      and result.has_choices_of(self)
   }
 
   if @examples.is_empty() { fail Rejection.no_examples }
-  ruled_out = @exclusions.tunes()
-  candidates = @results.others.filter(other => not ruled_out.has(other.notes))
+  candidates = @exclusions.tunes().leave_out_of(@results.others)
   melodies = pinning.choose(@examples.map(example => example.melody), @pins, candidates, likeness)
   Session { ..self, controls: Controls { likeness, melodies } }
 }
@@ -225,6 +286,31 @@ pub fn Session.to_set(self) -> StimulusSet {
         and describes(pair.control, chosen.melodies[i].value)
         and lacks_phrase(Pattern(result.query), chosen.melodies[i].notes)
         and result.likeness.allows(pair.example.profile, pair.control.profile)
+    }
+  }
+
+  // Nothing in it is ruled out, and each pin is there under the name that was given.
+  claim if succeeds and @controls is some(chosen) {
+    every i, pair in result.pairs {
+      not @exclusions.rule_out(@examples[i].melody.notes)
+        and not @exclusions.rule_out(chosen.melodies[i].notes)
+        and pair.is_pinned == @pins.has(pair.example.name)
+    }
+  }
+
+  claim if succeeds {
+    every example, pin in @pins {
+      any pair in result.pairs {
+        pair.example.name == example and describes(pair.control, pin.melody.value)
+      }
+    }
+  }
+
+  // It records just the session's vetoes and avoided sets.
+  claim if succeeds {
+    result.vetoes.is_sorted() and result.avoided.is_sorted() and every name: Name {
+      result.vetoes.has(name) == @exclusions.vetoes.has(name)
+        and result.avoided.has(name) == @exclusions.avoided.has(name)
     }
   }
 

@@ -30,11 +30,21 @@ pub State is saved_state.Stored {
 
 // Returns a committed set's examples and controls, as they were in its version.
 pub fn State.melodies_of_set(self, name: Name) -> List<Frozen<Melody>> {
+  claim if succeeds { @are_melodies_of_set(name, result) } else { @sets.saved(name) is none }
+
   set = @sets.get(name)
   members = set.pairs.map(pair => pair.example) + set.pairs.map(pair => pair.control)
   members.map(member => @corpus.melody(member.name, set.version)) catch _ {
     panic("a set's version has its melodies")
   }
+}
+
+// Whether these are in that set's version, and have just the names of its examples and controls.
+pub spec fn State.are_melodies_of_set(self, name: Name, melodies: [Frozen<Melody>]) -> Bool {
+  @sets.saved(name) is some(set)
+    and (every melody in melodies { @corpus.has(set.version, melody.value) })
+    and melodies.map(melody => melody.name)
+      == set.pairs.map(pair => pair.example.name) + set.pairs.map(pair => pair.control.name)
 }
 
 pub proof fn a_new_corpus_is_valid_and_empty() {

@@ -43,26 +43,82 @@ pub fn first_copies(melodies: [Frozen<Melody>]) -> List<Frozen<Melody>> {
 // A melody and a hash of its tune. A session keeps these and not Tunes, which would be as large as
 // the notes themselves, and too slow to work out again for each request.
 pub type Fingerprinted { pub readonly melody: Frozen<Melody>, fingerprint: u64 }
+  claim @fingerprint == fingerprint_of(tune_of(@melody.notes))
 
 pub fn Fingerprinted.new(melody: Frozen<Melody>) -> Fingerprinted {
+  claim result.melody == melody
+
   Fingerprinted { melody, fingerprint: fingerprint_of(tune_of(melody.notes)) }
 }
 
 // Different tunes may share a fingerprint, so it only says which melodies are worth comparing.
 pub type TuneSet { by_fingerprint: Map<u64, List<Frozen<Melody>>> = Map() }
+  claim every fingerprint, alike in @by_fingerprint {
+    every melody in alike { fingerprint_of(tune_of(melody.notes)) == fingerprint }
+  }
 
-pub fn TuneSet.new() -> TuneSet { TuneSet {} }
+// This reads no notes, so it's quick however long the melodies are.
+pub fn TuneSet.new(members: [Fingerprinted]) -> TuneSet {
+  claim every notes: Notes {
+    result.covers(notes) == any member in members { are_copies(member.melody.notes, notes) }
+  }
 
-pub fn TuneSet.add(edit self, member: Fingerprinted) {
+  var tunes = TuneSet {}
+  for at, member in members {
+    invariant every notes: Notes {
+      tunes.covers(notes) == any i in 0..at { are_copies(members[i].melody.notes, notes) }
+    }
+
+    tunes.add(member)
+  }
+
+  tunes
+}
+
+fn TuneSet.add(edit self, member: Fingerprinted) {
+  claim every notes: Notes {
+    @covers(notes) == ((old self).covers(notes) or are_copies(member.melody.notes, notes))
+  }
+
   @by_fingerprint.get_or_insert(member.fingerprint, []).push(member.melody)
 }
 
-// Returns whether these notes are a copy of any melody that was added.
+// Returns whether these notes are a copy of any member.
 pub fn TuneSet.has(self, notes: Notes) -> Bool {
+  claim result == @covers(notes)
+
+  prove every other: Notes {
+    are_copies(other, notes) == (tune_of(other) == tune_of(notes))
+  } by {
+    tunes_are_exact(other, notes)
+  }
+
   if @by_fingerprint.is_empty() { return false }
   tune = tune_of(notes)
   alike = @by_fingerprint.get(fingerprint_of(tune)) else return false
   alike.any(melody => tune_of(melody.notes) == tune)
+}
+
+// Returns the melodies that aren't copies of any here, in order.
+pub fn TuneSet.leave_out_of(self, melodies: [Frozen<Melody>]) -> List<Frozen<Melody>> {
+  claim every melody: Frozen<Melody> {
+    result.has(melody) == (melodies.has(melody) and not @covers(melody.notes))
+  }
+
+  claim if has_distinct_names(melodies) { has_distinct_names(result) }
+  claim every melody in result {
+    if is_first_copy(result, melody) { is_first_copy(melodies, melody) }
+  }
+
+  prove every one: Notes {
+    every other: Notes {
+      if are_copies(one, other) and @covers(one) { @covers(other) }
+    }
+  } by {
+    copies_are_covered_alike(self, one, other)
+  }
+
+  melodies.filter(melody => not @has(melody.notes))
 }
 
 fn fingerprint_of(tune: Tune) -> u64 {
@@ -100,6 +156,10 @@ pub spec fn has_copy(melodies: [Frozen<Melody>], notes: [Note]) -> Bool {
   any melody in melodies { are_copies(melody.notes, notes) }
 }
 
+pub spec fn TuneSet.covers(self, notes: [Note]) -> Bool {
+  any _, alike in @by_fingerprint { has_copy(alike, notes) }
+}
+
 // Whether `melody` is among these, and no copy of it comes earlier.
 pub spec fn is_first_copy(melodies: [Frozen<Melody>], melody: Frozen<Melody>) -> Bool {
   any i in 0..melodies.size {
@@ -117,6 +177,19 @@ pub proof fn copies_of_one_are_copies(original: Notes, one: Notes, other: Notes)
   tunes_are_exact(original, one)
   tunes_are_exact(original, other)
   tunes_are_exact(one, other)
+}
+
+pub proof fn copying_is_mutual() {
+  claim every one: Notes { are_copies(one, one) }
+  claim every one: Notes {
+    every other: Notes { are_copies(one, other) == are_copies(other, one) }
+  }
+
+  prove every one: Notes {
+    every other: Notes { are_copies(one, other) == (tune_of(one) == tune_of(other)) }
+  } by {
+    tunes_are_exact(one, other)
+  }
 }
 
 pub proof fn distinct_picks_are_distinct_tunes(

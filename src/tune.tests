@@ -6,9 +6,7 @@ test "a TuneSet has just the copies of its melodies" (
   other: SmallMelody,
 ) {
   melodies = corpus_of(members)
-  var tunes = TuneSet()
-  for melody in melodies { tunes.add(Fingerprinted(melody)) }
-
+  tunes = TuneSet(melodies.map(melody => Fingerprinted(melody)))
   notes = notes_of(other)
   expect tunes.has(notes) == melodies.any(melody => model.are_copies(melody.notes, notes))
   for melody in melodies {
@@ -16,11 +14,11 @@ test "a TuneSet has just the copies of its melodies" (
   }
 }
 
+// No two tunes are known to collide, so this gives one the fingerprint of another.
 test "tunes that share a fingerprint are still told apart" {
   rising = Fingerprinted(Frozen.of(melody_of("rising", [60, 62])))
   falling = Frozen.of(melody_of("falling", [62, 60]))
-  var tunes = TuneSet()
-  tunes.add(Fingerprinted { ..rising, melody: falling })
+  var tunes = TuneSet([Fingerprinted { ..rising, melody: falling }])
   expect not tunes.has(pitched([70, 72]))
   tunes.add(rising)
   expect tunes.has(pitched([70, 72]))
