@@ -160,10 +160,6 @@ fn Session.melodies_named(self, names: [Name]) -> List<Frozen<Melody>> {
   hits = @results.hits.filter(hit => wanted.has(hit.melody.name)).map(hit => hit.melody)
   prove every hit in @results.hits { not names.has(hit.melody.name) or hits.has(hit.melody) }
   others = @results.others.filter(other => wanted.has(other.name))
-  prove every melody: Frozen<Melody> {
-    (hits + others).has(melody) == (hits.has(melody) or others.has(melody))
-  }
-
   melodies = hits + others
   prove every melody: Frozen<Melody> {
     melodies.has(melody) == (has_melody(@results.value, melody) and names.has(melody.name))

@@ -64,13 +64,7 @@ pub fn TuneSet.new(members: [Fingerprinted]) -> TuneSet {
   }
 
   var tunes = TuneSet {}
-  for at, member in members {
-    invariant every notes: Notes {
-      tunes.covers(notes) == any i in 0..at { are_copies(members[i].melody.notes, notes) }
-    }
-
-    tunes.add(member)
-  }
+  for member in members { tunes.add(member) }
 
   tunes
 }

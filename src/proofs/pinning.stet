@@ -104,14 +104,8 @@ proof fn the_unpinned_are_served(
   }
 
   spec theirs = places.map(place => controls[place])
-  prove every i in 0..controls.size {
-    every j in 0..controls.size {
-      i == j
-        or (controls[i].name != controls[j].name
-          and not are_copies(controls[i].notes, controls[j].notes))
-    }
-  }
 
+  // None of these is a pinned tune, since a pinned example has each of those.
   prove every control in theirs { free.has(control) }
   prove are_controls(unpinned, free, likeness, theirs)
 }

@@ -21,10 +21,4 @@ proof fn copies_are_covered_alike(tunes: TuneSet, one: Notes, other: Notes) {
   claim if are_copies(one, other) and tunes.covers(one) { tunes.covers(other) }
 
   tunes_are_exact(one, other)
-  prove every member: Notes {
-    if are_copies(member, one) and are_copies(one, other) { are_copies(member, other) }
-  } by {
-    tunes_are_exact(member, one)
-    tunes_are_exact(member, other)
-  }
 }
