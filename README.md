@@ -38,6 +38,53 @@ Connect with any client that sends lines, such as `nc 127.0.0.1 7400`. Here `>` 
     PAIR minor drone distance=1 lengths=5,5 ranges=3,3
     OK version=4 pairs=2
 
+## A main study after the pilot
+Listeners who come back mustn't hear the pilot's tunes again. This goes on from above. `lower` is `bugle` in another key and tempo, so avoiding the pilot rules it out too. `famous` is vetoed, and `horn` is pinned.
+
+    > LOAD round 62:2 64:2 66:2 62:2 62:4
+    OK version=5
+    > LOAD march 60:1 62:1 64:1 60:1 72:4
+    OK version=6
+    > LOAD lower 48:2 60:2 55:4 67:2 60:6
+    OK version=7
+    > LOAD famous 67:1 67:1 67:1 63:4 63:4
+    OK version=8
+    > LOAD chant 60:2 60:2 65:2 65:2 65:4
+    OK version=9
+    > LOAD horn 55:1 60:1 67:2 67:1 69:3
+    OK version=10
+    > SEARCH interval 1 60:2 62:2 64:2 60:2
+    OK session=2 version=10 matches=4
+    > AVOID 2 pilot
+    OK avoided=1
+    > SELECT 2 jacques round march
+    ERR ruled_out a veto or an avoided set rules out the tunes of these melodies: jacques
+    > SELECT 2 round march
+    OK examples=2
+    > VETO 2 famous
+    OK vetoes=1
+    > PIN 2 march lower
+    ERR ruled_out a veto or an avoided set rules out the tunes of these melodies: lower
+    > PIN 2 march horn
+    OK pins=1
+    > CONTROLS 2 10 3
+    PAIR round chant distance=0 lengths=5,5 ranges=4,5
+    PAIR march horn distance=0 lengths=5,5 ranges=12,14
+    OK pairs=2
+    > COMMIT 2 main
+    OK version=10 pairs=2
+    > SET main
+    SEARCH @10 interval 1 60:2 62:2 64:2 60:2
+    LIKENESS 10 3
+    AVOID pilot
+    VETO famous
+    PIN march horn
+    PAIR round chant distance=0 lengths=5,5 ranges=4,5
+    PAIR march horn distance=0 lengths=5,5 ranges=12,14
+    OK version=10 pairs=2
+
+To make a set again, send its SEARCH line, SELECT its examples, make its choices in any order, and send CONTROLS with its likeness.
+
 ## The protocol
 A request is one line of words. A reply's last line begins with `OK`, or is `ERR reason explanation` (src/rejection.stet lists them). A rejected request changes nothing, except perhaps after `maybe_saved`. LOAD and COMMIT are safe to repeat.
 
@@ -52,9 +99,13 @@ A note is `PITCH:TICKS`, a MIDI pitch from 0 to 127 and a whole duration from 1 
 | `SEARCH [@version] mode tolerance note…` | Opens a session on that version, or on the latest. The mode is `interval`, `contour` or `rhythm`, and the tolerance is how many notes may be altered. |
 | `NEXT session count` | Moves the session's cursor over up to `count` matching melodies, closest first, and shows the closest passage of each. |
 | `SELECT session name…` | Adds matches to the session's examples. |
-| `DROP session name` | Takes an example out again. |
+| `DROP session name` | Takes an example out again, with its pin. |
+| `VETO session name…` | Rules out these melodies of the session's version, all or none. |
+| `AVOID session set` | Rules out a committed set's examples and controls. |
+| `PIN session example control` | Fixes that example's control, replacing any earlier pin. |
+| `UNVETO session name`, `UNAVOID session set`, `UNPIN session example` | Takes that choice back, or gets `ERR not_chosen`. |
 | `CONTROLS session percent semitones` | Gives each example a different tune as its control, whose number of notes is within `percent` (0 to 100) of the example's, and whose range is within `semitones` (0 to 127). |
-| `COMMIT session name` | Saves the examples and controls for good, with the query and the session's version. |
+| `COMMIT session name` | Saves the examples and controls for good, with the query, the choices and the session's version. |
 | `CLOSE session` | Ends a session, as closing its connection does. |
 | `SET name`, `SETS` | Shows a committed set, or lists their names. |
 
@@ -73,9 +124,24 @@ From each unaltered note to the next, the phrase and the passage have to move by
 ### Copies
 Two melodies are copies when one is the other transposed, or with all its durations scaled by exactly the same ratio, or both, or neither. The search's mode and tolerance play no part.
 
-A tune and its copies count as one candidate for a control, under the name that was loaded first of those in the session's version. They're still loaded, matched and selected separately, so examples may be copies. Two sets may share a control.
+A tune and its copies count as one candidate for a control, under the name that was loaded first of those in the session's version, unless another is pinned. They're still loaded, matched and selected separately, so examples may be copies. Two sets may share a control.
 
 **Melodies that differ in any other way, even by one note, aren't copies.** So two variants of a tune, or two transcriptions whose durations were rounded differently, can both be controls in one set.
+
+### Choices
+Vetoes, avoided sets and pins belong to one session, and each command replies with how many of its kind the session has. Changing a choice discards the controls, and repeating one changes nothing. Sets with different choices are different sets, even with the same pairs.
+
+**A tune that's ruled out,** with all its copies, can be neither an example nor a control, until no veto or avoided set covers it. NEXT still shows it. AVOID means the tunes as they were in that set's version, earlier or later than the session's. That set's own choices don't carry over, so a third study has to avoid both the pilot and the main study.
+
+**A pinned control** goes by the name that you gave, and its tune goes to no other example. The unpinned examples get the nearest overall of the remaining tunes. A pin that's outside the likeness leaves its example without a control, and `ERR no_controls` names every such example, and the fewest of the unpinned.
+
+| Command | Is refused, in this order, for |
+|-|-|
+| SELECT | a melody that isn't a match (`not_a_match`), tunes that are ruled out (`ruled_out`, which ends with their names), or `too_many_examples` |
+| VETO, AVOID | an unknown name (`no_melody`, `no_set`), ruling out an example or a pinned control (`in_use`), or `too_many_choices` |
+| PIN | an example that's `not_selected`, or a control that's unknown (`no_melody`), a match (`has_phrase`), `ruled_out`, or the same tune as another example's pin (`in_use`) |
+
+Data from before there were choices opens as it is, and its sets can be avoided. Back it up first if you may want to go back, since the older server refuses data that has choices in it.
 
 ### Checking an older set
 A committed set never changes, so it keeps the controls that it was given under earlier rules.
@@ -89,12 +155,12 @@ A committed set never changes, so it keeps the controls that it was given under 
 | The corpus, counting removed melodies | 100,000 melodies and 5,000,000 notes, with 10,000 in one melody |
 | A phrase | 64 notes, of which 8 may be altered. Two have to be left unaltered |
 | A connection | 8 open sessions, 2 hours of silence, and 80 MiB of requests sent before their replies are read |
-| A session | 256 examples, and 1,000 matches in one NEXT |
+| A session | 256 examples, 500 vetoes, 50 avoided sets, and 1,000 matches in one NEXT |
 | Committed sets | 10,000 |
 
 Room under these quotas is never given back, even by REMOVE. So a full corpus can't be corrected: a melody can be removed, but its correction can't be loaded.
 
-On a full corpus, a search with 2 altered notes takes under a second, and one with 8 takes 3 to 5 s, whatever the phrase. Showing all of its matches takes as long again. CONTROLS takes about a second at most, with or without copies. Work that isn't done 60 s after it starts, as when many clients search at once, gets `ERR busy`.
+On a full corpus, a search with 2 altered notes takes under a second, and one with 8 takes 3 to 5 s, whatever the phrase. Showing all of its matches takes as long again. CONTROLS takes about a second at most, with or without copies or choices. SELECT or a choice takes up to 0.2 s on the longest melodies, and other clients wait for it. Work that isn't done 60 s after it starts, as when many clients search at once, gets `ERR busy`.
 
 ## How sure it is
 **Proved,** for every input:
@@ -105,11 +171,13 @@ On a full corpus, a search with 2 altered notes takes under a second, and one wi
 - A load adds just its melody to the latest version, and a removal takes out just the one named. Each is refused only for a name that's taken or missing, or a quota. No version has a name twice.
 - No command changes an earlier version, or changes or removes a committed set.
 - A session searches just the melodies of the version that it records, which is the one that was asked for. Its version, query and matches never change.
-- A session's examples are among its own matches, in their order. SELECT and DROP change just the names given. NEXT moves the cursor over just the matches that it hands over to be written out. CONTROLS leaves the examples and the cursor alone.
+- A session's examples are among its own matches, in their order. SELECT and DROP change just the names given, and DROP takes that example's pin with it. NEXT moves the cursor over just the matches that it hands over to be written out. CONTROLS leaves the examples, the choices and the cursor alone.
+- Making a choice or taking it back changes just that choice, and discards the controls. Repeating one changes nothing. AVOID is given just the melodies that the saved set lists, from that set's version.
 - A LOAD, REMOVE or COMMIT that succeeds has made its edit, a SEARCH has opened a session, and a CLOSE has closed one.
 - A request changes no session but the one that it names. One that's rejected, even as `busy`, changes none.
-- The search for controls gives up only if there's no way to give each example a different tune.
+- The search for controls gives up only if the session's choices leave no way to give each example a different tune.
 - In the set that a session commits, each example has the phrase, and each control lacks it, is as near in length and range as was asked, and is neither used twice nor a copy of another. The set has the session's query and version, and COMMIT saves no other.
+- No example or control in that set is a copy of a vetoed melody, or of one in an avoided set. Each pin is there under the name that was given, and keeps all those rules for controls. The set records just the session's choices.
 
 **Where the proofs stop:**
 - They begin at a parsed request, and don't cover the text of its reply.
@@ -122,8 +190,10 @@ On a full corpus, a search with 2 altered notes takes under a second, and one wi
 **Only tested:**
 - Parsing requests and writing replies, the order of ties, and the running count of notes for the quota.
 - That controls are the nearest overall, and that a refusal names the fewest examples.
-- That a control goes by the name that was loaded first. It's proved to be the first copy among the session's candidates, but not that those are in the order of loading.
-- That confirmed writes are saved, and survive crashes and races.
+- That VETO, AVOID and PIN are refused only for the reasons above, and in that order, and which names `ruled_out` gives.
+- That what SET shows makes the very same set again.
+- That an unpinned control goes by the name that was loaded first. It's proved to be the first copy among the session's candidates, but not that those are in the order of loading.
+- That confirmed writes are saved, and survive crashes and races, and that data from before choices opens.
 - That late work gets `ERR busy`. slow/busy.py tries that on the built server.
 
 Distances are also compared with a plain edit distance, and whole studies with plain lists. The scripts in test/ run the largest sizes.
