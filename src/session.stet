@@ -144,8 +144,8 @@ pub fn Session.advance(edit self, count: Size) {
 
 // ## Examples
 
-// Selects all of these melodies, or fails and selects none. Any hit may be selected, whether or not
-// the cursor has reached it.
+// Selects all of these melodies, or fails and selects none. Any hit that isn't ruled out may be
+// selected, whether or not the cursor has reached it.
 pub fn Session.select(edit self, names: [Name]) {
   claim if fails { identical(self, old self) }
   claim @position == old @position and @has_choices_of(old self)
