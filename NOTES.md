@@ -1,7 +1,10 @@
 # Notes
 
 ## Open questions
-None.
+RETRY's ticket has it carry over the pins and the controls. In two cases that would break a rule below, so the rule is kept.
+
+1. **Should a pin whose control has the phrase at the new tolerance be left behind, or should RETRY be refused?** Keeping it would break rules 4 and 12. For now the pin goes, its example stays, and the controls are discarded. Only `pins=` and `pairs=0` show it, since the ticket gives the reply no line for it.
+2. **If CONTROLS would give other controls at the new tolerance, should RETRY discard the old ones, or replace them?** A looser search can find the phrase in a control (rule 4), and after a stricter one a former match can be a nearer control, so that SET wouldn't make the set again (rule 13). For now they're discarded, so that nobody commits controls that they haven't seen.
 
 ## Rules that always hold
 1. Transposing my phrase, or scaling all its durations alike, never changes my matches.
@@ -17,6 +20,9 @@ None.
 11. A tune that I've ruled out is never in my set, as example or control, under any name, in any key or tempo.
 12. Each pin is in my set as I gave it, and keeps every rule for controls.
 13. What SET shows is enough to make the very same set again, with the choices made in any order, whatever has been loaded, removed or committed since.
+14. RETRY leaves my old session open and exactly as it was. What I do later in either session never changes the other.
+15. The session that RETRY opens has just the matches that SEARCH gives for that version and tolerance, whatever has been loaded or removed since.
+16. RETRY loses no veto and no avoided set.
 
 ## Other rules
 - A command in lower case isn't one. A line that isn't a command, or is over 256 KiB, gets an error and closes the connection. A blank line is ignored.
@@ -43,6 +49,8 @@ None.
 - SELECT gives `ruled_out` before `too_many_examples`. PIN's `ruled_out` ends in a colon and the control's name, as SELECT's does.
 - A pin that's outside the likeness still keeps its tune from the other examples.
 - `no_controls` names its examples in their order, whether they're pinned or not.
+- RETRY gives `bad_tolerance` for a tolerance over 8 before it looks for the session. Then come `no_session`, `bad_tolerance` for a phrase that's too short, and `too_many_sessions`.
+- RETRY isn't refused for want of controls. It opens the session without them.
 - A session stays open after COMMIT. Committing to a name that's taken succeeds only with the very same set, which includes its choices.
 - Sets that were committed under the stricter rule for contours, or with copies as controls, stay as they are. Making such a set again from its version may give another, which can't be committed under the same name.
 - A session that hasn't been committed is lost when its connection ends or the server stops.
