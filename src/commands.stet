@@ -98,6 +98,16 @@ pub fn run(edit desk: Desk, request: Request) -> Text {
       session = desk.session(number)
       "OK session={number} version={session.version} matches={session.remaining()}"
     }
+    :retry(number, tolerance) => {
+      earlier = desk.session(number)
+      query = Query(earlier.query.mode, tolerance, earlier.query.phrase)
+      opened = desk.open(() => retry_session(earlier, query))
+      session = desk.session(opened)
+      "{replies.dropped(earlier.examples, session.examples)}"
+        + "OK session={opened} version={session.version} matches={session.remaining()}"
+        + " examples={session.examples.size} pins={session.pins.size}"
+        + " pairs={session.controls?.melodies.size else 0}"
+    }
     :next(number, count) => next_page(edit desk.session(number), count)
     :select(number, names) => {
       edit session = desk.session(number)
@@ -175,6 +185,13 @@ fn start_session(query: Query, requested: Version?) -> Session {
   session = in_background(() => Session(query, version, melodies))
   prove session.query == query and session.version == version
   session
+}
+
+// The search and the carrying over are one piece of work, so they share one time limit.
+fn retry_session(earlier: Session, query: Query) -> Session {
+  corpus = database.state().corpus
+  melodies = corpus.melodies(corpus.resolve(earlier.version))
+  in_background(() => earlier.retried(query, melodies))
 }
 
 // The cursor moves only once the page is ready, so a rejection skips no hit.

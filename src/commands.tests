@@ -50,7 +50,7 @@ fn desk_midway() -> Desk {
 }
 
 test "a request that's rejected as busy leaves the cursor and the controls, and opens no session" {
-  request = each("NEXT 1 1", "CONTROLS 1 50 5", search_step)
+  request = each("NEXT 1 1", "CONTROLS 1 50 5", search_step, "RETRY 1 0")
   with saved_state.Store = database.open_in("data") {
     var desk = desk_midway()
     expect ask_too_late(edit desk, request) == "ERR busy"

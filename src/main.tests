@@ -642,3 +642,71 @@ test "a set that's avoided while it's committed and its tunes are removed is avo
       .starts_with("PAIR e3 {if is_avoided { "wide" } else { "z" }} ")
   })
 }
+
+// ## Trying another tolerance
+
+const scale = "60:1 62:1 64:1 65:1 67:1"
+
+// Loads versions 1 to 7. `exact` is at distance 0 from the scale, `near` at 1, and `loose` at 2.
+fn load_scales() {
+  send_all("ann", [
+    "LOAD exact 60:1 62:1 64:1 65:1 67:1",
+    "LOAD near 60:1 62:1 63:1 65:1 67:1 67:1",
+    "LOAD loose 60:1 61:1 63:1 65:1 67:1 67:1 67:1",
+    "LOAD famous 67:1 65:1 64:1 62:1 60:1",
+    "LOAD down 68:1 65:1 64:1 62:1 60:1",
+    "LOAD fall 69:1 67:1 64:1 62:1 60:1 60:1",
+    "LOAD sigh 67:1 64:1 62:1 60:1 60:1 60:1 60:1",
+  ])
+}
+
+test "a retry names the examples that it leaves behind in their order, and drops their pins" {
+  with_server(() => {
+    load_scales()
+    send_all("ann", ["SEARCH interval 2 {scale}", "SELECT 1 loose exact near", "VETO 1 famous"])
+    send_all("ann", ["PIN 1 loose sigh", "PIN 1 exact down"])
+    expect send("ann", "RETRY 1 0")
+      == "DROPPED near\nDROPPED loose\nOK session=2 version=7 matches=1 examples=1 pins=1 pairs=0"
+    expect rejection("ann", "UNPIN 2 loose") == "not_chosen"
+    expect rejection("ann", "PIN 2 exact famous") == "ruled_out"
+    expect pairs_from("CONTROLS 2 0 2") == "exact=down"
+    expect pairs_from("CONTROLS 1 0 2") == "exact=down near=fall loose=sigh"
+  })
+}
+
+test "a pin is left behind if its control has the phrase at the new tolerance" {
+  with_server(() => {
+    load_scales()
+    send_all("ann", ["SEARCH interval 1 {scale}", "SELECT 1 exact near", "VETO 1 famous"])
+    send_all("ann", ["PIN 1 exact down", "PIN 1 near loose"])
+    expect pairs_from("CONTROLS 1 20 2") == "exact=down near=loose"
+    expect send("ann", "RETRY 1 2") == "OK session=2 version=7 matches=3 examples=2 pins=1 pairs=0"
+    expect rejection("ann", "COMMIT 2 wide") == "controls_needed"
+    expect pairs_from("CONTROLS 2 20 2") == "exact=down near=sigh"
+    expect send("ann", "COMMIT 1 first") == "OK version=7 pairs=2"
+  })
+}
+
+test "a veto goes with a retry, whether its melody becomes a match or stops being one" {
+  with_server(() => {
+    load_scales()
+    send_all("ann", ["SEARCH interval 1 {scale}", "SELECT 1 exact", "VETO 1 near loose"])
+    send_all("ann", ["RETRY 1 2", "RETRY 1 0"])
+    expect rejection("ann", "SELECT 2 loose") == "ruled_out"
+    expect rejection("ann", "PIN 3 exact near") == "ruled_out"
+  })
+}
+
+test "a retry keeps its mode and version while others change the corpus" {
+  with_server(() => {
+    load_scales()
+    send_all("ann", ["SEARCH contour 0 {scale}", "SELECT 1 near", "VETO 1 famous"])
+    requests = [("ann", "RETRY 1 1"), ("bo", "REMOVE near"), ("cy", "LOAD late {scale}")]
+    replies = simulate(only: [], () => tasks.map(requests, ((who, request)) => send(who, request)))
+
+    expect replies[0] == "OK session=2 version=7 matches=3 examples=1 pins=0 pairs=0"
+    send_all("ann", ["SEARCH @7 contour 1 {scale}"])
+    expect send("ann", "NEXT 2 9") == send("ann", "NEXT 3 9")
+    expect rejection("bo", "RETRY 1 1") == "no_session"
+  })
+}

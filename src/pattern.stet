@@ -2,6 +2,7 @@
 part proofs/pattern
 
 import ./melody { max_ticks, Note, Ticks }
+import ./rejection { Rejection }
 
 pub const max_phrase_notes = 64
 pub const max_tolerance = 8
@@ -13,6 +14,11 @@ pub type Tolerance = Int where 0 <= it <= max_tolerance  // How many notes may b
 // Two notes have to be left unaltered, since a single note has no shape and would match anything.
 pub data Query { mode: Mode, tolerance: Tolerance, phrase: Phrase }
   where tolerance <= phrase.size - 2
+
+pub fn Query.new(mode: Mode, tolerance: Tolerance, phrase: Phrase) -> Query {
+  if tolerance > phrase.size - 2 { fail Rejection.bad_tolerance }
+  Query { mode, tolerance, phrase }
+}
 
 // Two different ratios of durations are at least 1 / ratio_scale apart. So when they're multiplied
 // by this and rounded down, they're still different.

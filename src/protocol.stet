@@ -14,6 +14,7 @@ pub type Request =
   | describe_corpus(Version?)
   | show_melody(name: Name, version: Version?)
   | search(query: Query, version: Version?)
+  | retry(session: Int, tolerance: Tolerance)
   | next(session: Int, count: PageSize)
   | select(session: Int, names: List<Name>)
   | drop(session: Int, name: Name)
@@ -42,6 +43,7 @@ pub fn parse(line: [u8]) -> Request {
     ["SEARCH", version, mode, tolerance, ..] if version.starts_with("@") =>
       :search(parse_query(mode, tolerance, words[4..]), parse_version(version))
     ["SEARCH", mode, tolerance, ..] => :search(parse_query(mode, tolerance, words[3..]), none)
+    ["RETRY", session, tolerance] => :retry(parse_number(session), parse_tolerance(tolerance))
     ["NEXT", session, count] => :next(parse_number(session), parse_page_size(count))
     ["SELECT", session, _, ..] => :select(parse_number(session), parse_names(words[2..]))
     ["DROP", session, name] => :drop(parse_number(session), parse_name(name))
@@ -64,9 +66,9 @@ pub fn parse(line: [u8]) -> Request {
 }
 
 fn is_command(word: Str) -> Bool {
-  word is "LOAD" | "REMOVE" | "CORPUS" | "MELODY" | "SEARCH" | "NEXT" | "SELECT" | "DROP" | "VETO"
-    | "UNVETO" | "AVOID" | "UNAVOID" | "PIN" | "UNPIN" | "CONTROLS" | "COMMIT" | "CLOSE" | "SET"
-    | "SETS"
+  word is "LOAD" | "REMOVE" | "CORPUS" | "MELODY" | "SEARCH" | "RETRY" | "NEXT" | "SELECT" | "DROP"
+    | "VETO" | "UNVETO" | "AVOID" | "UNAVOID" | "PIN" | "UNPIN" | "CONTROLS" | "COMMIT" | "CLOSE"
+    | "SET" | "SETS"
 }
 
 fn parse_number(word: Str) -> Int { word.parse_digits(10) else fail Rejection.bad_number }
@@ -93,10 +95,13 @@ fn parse_likeness(percent: Str, semitones: Str) -> Likeness {
 
 fn parse_query(mode_word: Str, tolerance_word: Str, note_words: [Str]) -> Query {
   mode = Mode.from_name(mode_word) else fail Rejection.bad_mode
-  tolerance = Tolerance.of(parse_number(tolerance_word)) else fail Rejection.bad_tolerance
+  tolerance = parse_tolerance(tolerance_word)
   phrase = Phrase.of(parse_notes(note_words)) else fail Rejection.bad_phrase
-  if tolerance > phrase.size - 2 { fail Rejection.bad_tolerance }
-  Query { mode, tolerance, phrase }
+  Query(mode, tolerance, phrase)
+}
+
+fn parse_tolerance(word: Str) -> Tolerance {
+  Tolerance.of(parse_number(word)) else fail Rejection.bad_tolerance
 }
 
 fn parse_melody(words: [Str]) -> Notes {

@@ -34,6 +34,13 @@ test "a query is checked as it's read" {
   }
 }
 
+test "a retry is checked as it's read" {
+  expect parse("RETRY 2 8") == :retry(2, 8)
+  expect rejection(each("RETRY", "RETRY 1", "RETRY 1 1 1")) == :bad_arguments
+  expect rejection(each("RETRY x 1", "RETRY 1 -1")) == :bad_number
+  expect rejection("RETRY 1 9") == :bad_tolerance
+}
+
 test "a likeness and a version are checked as they're read" {
   expect parse("CONTROLS 2 100 127")
     == :choose_controls(2, Likeness { length_percent: 100, range_semitones: 127 })

@@ -1,7 +1,7 @@
 // The text of replies. Positions count from 1 here, as musicians count notes.
 import ./alignment { Step }
 import ./melody { Note }
-import ./search { Results }
+import ./search { Hit, Results }
 import ./sets { Pairing, StimulusSet }
 
 pub fn notes(sequence: [Note]) -> Text { sequence.map(note => note_text(note)).join(" ") }
@@ -28,6 +28,14 @@ fn step_text(step: Step, melody: [Note]) -> Text {
     :missing(at) => "{at + 1}-"
     :extra(at) => "+{note_text(melody[at])}"
   }
+}
+
+// Returns a line for each of the `earlier` examples that isn't among those `kept`.
+pub fn dropped(earlier: [Hit], kept: [Hit]) -> Text {
+  earlier
+    .filter(example => not kept.any(hit => hit.melody.name == example.melody.name))
+    .map(example => "DROPPED {example.melody.name}\n")
+    .join("")
 }
 
 // Returns the lines that say how a set was made. The first can be sent back as a command.

@@ -1,6 +1,6 @@
 // A session is one search of one version of the corpus. It has a cursor over its hits, the examples
 // that have been selected from them, the researcher's choices, and the examples' controls.
-part choices, proofs/session
+part choices, retry, proofs/session
 
 import ./controls { Likeness, max_examples, profile_of }
 import ./corpus { Corpus, Version }
