@@ -660,6 +660,107 @@ fn load_scales() {
   ])
 }
 
+fn scale_set(tolerance: Int) -> Text {
+  """
+    SEARCH @7 interval {tolerance} 60:1 62:1 64:1 65:1 67:1
+    LIKENESS 0 2
+    VETO famous
+    PIN near fall
+    PAIR exact down distance=0 lengths=5,5 ranges=7,8
+    PAIR near fall distance=1 lengths=6,6 ranges=7,9
+    OK version=7 pairs=2
+    """
+}
+
+// Returns the names of the matches that Ann is shown.
+fn matches_from(request: Str) -> Text {
+  lines = send("ann", request).lines()
+  lines.filter_map(line => line.strip_prefix("MATCH ").map(rest => rest.cut(' ').0)).join(" ")
+}
+
+test "a study goes on at other tolerances, and each session goes its own way" {
+  with_server(() => {
+    load_scales()
+    send_all("ann", ["SEARCH interval 1 {scale}"])
+    expect matches_from("NEXT 1 1") == "exact"
+    send_all("ann", ["SELECT 1 exact near", "VETO 1 famous", "PIN 1 near fall"])
+    expect pairs_from("CONTROLS 1 0 2") == "exact=down near=fall"
+    send_all("ann", ["REMOVE loose"])
+
+    // A looser search has the old version's matches, and its set can be committed at once.
+    expect send("ann", "RETRY 1 2") == "OK session=2 version=7 matches=3 examples=2 pins=1 pairs=2"
+    expect matches_from("NEXT 2 10") == "exact near loose"
+    expect matches_from("NEXT 1 10") == "near"
+    expect send("ann", "COMMIT 2 wide") == "OK version=7 pairs=2"
+    expect send("ann", "SET wide") == scale_set(2)
+
+    // Changing the new session leaves the old one alone.
+    expect send("ann", "SELECT 2 loose") == "OK examples=3"
+    expect rejection("ann", "COMMIT 2 more") == "controls_needed"
+    expect send("ann", "UNVETO 2 famous") == "OK vetoes=0"
+    expect send("ann", "COMMIT 1 first") == "OK version=7 pairs=2"
+    expect send("ann", "SET first") == scale_set(1)
+
+    // A stricter search drops an example, with its pin and the controls.
+    expect send("ann", "RETRY 1 0")
+      == "DROPPED near\nOK session=3 version=7 matches=1 examples=1 pins=0 pairs=0"
+    expect rejection("ann", "COMMIT 3 strict") == "controls_needed"
+    expect rejection("ann", "UNPIN 3 near") == "not_chosen"
+    expect pairs_from("CONTROLS 3 0 2") == "exact=down"
+
+    // An avoided set is carried over, and is taken back in one session only.
+    expect send("ann", "SEARCH @7 interval 2 {scale}") == "OK session=4 version=7 matches=3"
+    send_all("ann", ["AVOID 4 first"])
+    expect send("ann", "RETRY 4 1") == "OK session=5 version=7 matches=2 examples=0 pins=0 pairs=0"
+    expect rejection("ann", "SELECT 5 near") == "ruled_out"
+    send_all("ann", ["UNAVOID 5 first"])
+    expect send("ann", "SELECT 5 near") == "OK examples=1"
+    expect rejection("ann", "SELECT 4 near") == "ruled_out"
+
+    // A refusal opens nothing, and the same tolerance gives the very same set.
+    expect rejection("ann", "RETRY 9 1") == "no_session"
+    expect rejection("ann", "RETRY 1 4") == "bad_tolerance"
+    for number in 6..=8 {
+      expect send("ann", "RETRY 1 1")
+        == "OK session={number} version=7 matches=2 examples=2 pins=1 pairs=2"
+      expect send("ann", "COMMIT {number} first") == "OK version=7 pairs=2"
+    }
+
+    expect rejection("ann", "RETRY 1 1") == "too_many_sessions"
+    expect rejection("ann", "RETRY 9 1") == "no_session"
+    expect rejection("ann", "RETRY 1 4") == "bad_tolerance"
+  })
+}
+
+test "a retry discards the controls if one has the phrase now, whether or not another would do" {
+  has_another = each(true, false)
+  with_server(() => {
+    load_scales()
+    send_all("ann", ["SEARCH interval 1 {scale}", "SELECT 1 near", "VETO 1 famous sigh"])
+    if not has_another { send_all("ann", ["VETO 1 down fall"]) }
+    expect pairs_from("CONTROLS 1 20 1") == "near=loose"
+    expect send("ann", "RETRY 1 2") == "OK session=2 version=7 matches=3 examples=1 pins=0 pairs=0"
+    expect rejection("ann", "COMMIT 2 wide") == "controls_needed"
+    expect send("ann", "CONTROLS 2 20 1")
+      .starts_with(if has_another { "PAIR near down " } else { "ERR no_controls " })
+  })
+}
+
+test "a stricter retry keeps the controls only if a former match isn't a nearer one" {
+  with_server(() => {
+    load_scales()
+    send_all("ann", ["SEARCH interval 2 {scale}", "SELECT 1 near", "VETO 1 famous sigh"])
+    expect pairs_from("CONTROLS 1 20 2") is "near=down" | "near=fall"
+    expect send("ann", "RETRY 1 1") == "OK session=2 version=7 matches=2 examples=1 pins=0 pairs=0"
+    expect rejection("ann", "COMMIT 2 strict") == "controls_needed"
+    expect pairs_from("CONTROLS 2 20 2") == "near=loose"
+
+    // `loose` is too long for this likeness.
+    expect pairs_from("CONTROLS 1 0 2") == "near=fall"
+    expect send("ann", "RETRY 1 1") == "OK session=3 version=7 matches=2 examples=1 pins=0 pairs=1"
+  })
+}
+
 test "a retry names the examples that it leaves behind in their order, and drops their pins" {
   with_server(() => {
     load_scales()

@@ -8,6 +8,7 @@ pub fn Session.retried(self, query: Query, melodies: [Frozen<Melody>]) -> Sessio
   session.inherit_exclusions(self)
   session.inherit_examples(self)
   session.inherit_pins(self)
+  session.inherit_controls(self)
   session
 }
 
@@ -24,4 +25,15 @@ fn Session.inherit_pins(edit self, earlier: Session) {
   @pins = earlier.pins.filter(
     (example, pin) => examples.has(example) and not matches.has(pin.melody.name)
   )
+}
+
+// Another tolerance has other candidates. A looser one may find the phrase in a control, and a
+// stricter one may offer a nearer tune. So the controls are kept only if they'd be chosen again,
+// or else their set couldn't be made again from what it records.
+fn Session.inherit_controls(edit self, earlier: Session) {
+  chosen = earlier.controls else return
+  if @examples.size < earlier.examples.size { return }
+
+  again = @with_controls(chosen.likeness) catch _ { return }  // There are too few candidates now.
+  if again.controls == chosen { @controls = chosen }
 }
