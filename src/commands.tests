@@ -107,8 +107,9 @@ test "a saved set with two copies as its controls is shown as it was" {
 type Title = a | b | c | d | e | f | g | h
 type Tune = exact | near | flat | wide | short | low | high | late
 
-// `exact`, its copy `high`, `near` and `late` have the phrase. Of the rest, only `flat` and its
-// copy `low` are within 0% and 4 semitones of those.
+// `exact` and its copy `high` have the phrase unaltered, `near` and `late` with one note altered,
+// and `flat`, its copy `low` and `short` with two. All but `wide` and `short` are within 0% and 4
+// semitones of each other.
 fn pitches(tune: Tune) -> List<Pitch> {
   match tune {
     :exact => [50, 52, 54, 50]
@@ -146,6 +147,7 @@ type Action =
   | load(Row)
   | remove(Title)
   | search(versions_back: u8)
+  | retry(tolerance: u8)
   | next
   | select(Title, Title)
   | drop(Title)
@@ -169,6 +171,7 @@ data Study {
   versions: List<List<Row>> = [[]],
   session: Int = 0,
   version: Size = 0,
+  tolerance: Int = 1,
   unseen: List<Row> = [],
   examples: List<Row> = [],
   choices: Choices = Choices {},
@@ -176,11 +179,12 @@ data Study {
   committed: List<Shown> = [],
 }
 
-const phrase_words = "interval 1 60:1 62:1 64:1 60:1"
+fn Study.search_line(self) -> Text {
+  "SEARCH @{@version} interval {@tolerance} 60:1 62:1 64:1 60:1"
+}
 
 fn Study.hits(self) -> List<Row> {
-  rows = @versions[@version]
-  rows.filter(row => row.distance() == 0) + rows.filter(row => row.distance() == 1)
+  @versions[@version].filter(row => row.distance() <= @tolerance).sorted_by(row => row.distance())
 }
 
 fn Study.row(self, title: Title) -> Row? {
@@ -212,15 +216,16 @@ fn Study.act(edit self, edit desk: Desk, action: Action) {
         == if rest == latest { "ERR no_melody" } else { "OK version={@versions.size - 1}" }
     }
     :search(_) if @session == 8 => {
-      expect ask(edit desk, "SEARCH {phrase_words}") == "ERR too_many_sessions"
+      expect ask(edit desk, @search_line()) == "ERR too_many_sessions"
     }
     :search(versions_back) => {
-      @session += 1
+      (@session, @tolerance) = (@session + 1, 1)
       @version = @versions.size - 1 - versions_back % @versions.size
       (@unseen, @examples, @choices, @set) = (@hits(), [], Choices {}, none)
-      expect ask(edit desk, "SEARCH @{@version} {phrase_words}")
+      expect ask(edit desk, @search_line())
         == "OK session={@session} version={@version} matches={@unseen.size}"
     }
+    :retry(drawn) => @retry(edit desk, drawn % 4)
     :next => {
       reply = ask(edit desk, "NEXT {@session} 1")
       if @unseen.is_empty() {
@@ -264,6 +269,38 @@ fn Study.act(edit self, edit desk: Desk, action: Action) {
     }
     :choose(choice) => @choose(edit desk, choice)
   }
+}
+
+fn Study.retry(edit self, edit desk: Desk, tolerance: Int) {
+  reply = ask(edit desk, "RETRY {@session} {tolerance}")
+  if tolerance > 2 or @session == 8 {
+    expect reply == if tolerance > 2 { "ERR bad_tolerance" } else { "ERR too_many_sessions" }
+    return
+  }
+
+  (@session, @tolerance) = (@session + 1, tolerance)
+  hits = @hits()
+  dropped = @examples.filter(it => not hits.has(it))
+  @unseen = hits
+  @set_examples(@examples.filter(it => hits.has(it)))
+  @choices.pins.retain(
+    (title, pin) => not dropped.any(it => it.title == title) and not hits.has(pin)
+  )
+
+  // The set stays just if repeating all its steps by hand would give the same pairs.
+  if @set.take() is some(shown) {
+    text = "{@search_line()}\n{shown.text.lines()[1..].join("\n")}\n"
+    pairs = text.lines().filter(line => line.starts_with("PAIR "))
+    var by_hand = Desk()
+    if replay(edit by_hand, text) == "{pairs.join("\n")}\nOK pairs={pairs.size}" {
+      @set = Shown { ..shown, text }
+    }
+  }
+
+  expect reply
+    == dropped.map(it => "DROPPED {it.title}\n").join("")
+      + "OK session={@session} version={@version} matches={hits.size} examples={@examples.size}"
+      + " pins={@choices.pins.size} pairs={if @set is none { 0 } else { @examples.size }}"
 }
 
 fn Study.choose(edit self, edit desk: Desk, choice: Choice) {
@@ -337,7 +374,9 @@ fn Study.ask_for_controls(edit self, edit desk: Desk, is_strict: Bool) {
   likeness = if is_strict { "0 4" } else { "100 127" }
   reply = ask(edit desk, "CONTROLS {@session} {likeness}")
   (rows, pins) = (@versions[@version], @choices.pins)
-  similar = rows.filter(row => row.distance() > 1 and (row.tune is :flat | :low or not is_strict))
+  similar = rows
+    .filter(row => row.distance() > @tolerance)
+    .filter(row => row.tune is not :wide | :short or not is_strict)
   var unused = similar
     .filter(row => rows.first_where(it => row.is_among([it])) == row)
     .filter(row => not row.is_among(@ruled_out(@choices) + pins.values()))
@@ -365,7 +404,7 @@ fn Study.ask_for_controls(edit self, edit desk: Desk, is_strict: Bool) {
 
     expect lines[@examples.size..] == ["OK pairs={@examples.size}"]
     pairs = lines[..@examples.size].join("\n")
-    text = "SEARCH @{@version} {phrase_words}\nLIKENESS {likeness}\n{@choice_lines()}{pairs}\n"
+    text = "{@search_line()}\nLIKENESS {likeness}\n{@choice_lines()}{pairs}\n"
     @set = Shown { text, rows: heard }
   }
 }
@@ -379,9 +418,10 @@ fn Study.choice_lines(self) -> Text {
   lines.join("")
 }
 
-// Reads a set's text from the bottom up, so its choices are made in the opposite order.
-fn make_again(name: Str, text: Str) {
-  var desk = Desk()
+// Reads a set's text from the bottom up, so its choices are made in the opposite order. Returns
+// the first refusal, or else the reply to CONTROLS.
+fn replay(edit desk: Desk, text: Str) -> Text {
+  var reply = ""
   lines = text.lines()
   expect ask(edit desk, lines[0]).starts_with("OK session=1 ")
   for line in lines.reversed() {
@@ -393,10 +433,17 @@ fn make_again(name: Str, text: Str) {
       else => continue
     }
 
-    expect not ask(edit desk, request).starts_with("ERR")
+    reply = ask(edit desk, request)
+    if reply.starts_with("ERR") { break }
   }
 
-  expect ask(edit desk, "COMMIT 1 {name}") == lines[lines.size - 1]
+  reply
+}
+
+fn make_again(name: Str, text: Str) {
+  var desk = Desk()
+  expect not replay(edit desk, text).starts_with("ERR")
+  expect ask(edit desk, "COMMIT 1 {name}") == text.lines().last()
 }
 
 // Loads each tune, takes the actions, and checks every set and version that they made.
@@ -445,4 +492,13 @@ test "a second study agrees with plain lists after each of its choices" (
   })
 
   check_study(first_set + opening + steps)
+}
+
+test "a set that's taken from each tolerance to each other agrees with plain lists" {
+  (from, to) = (each(0..3), each(0..3))
+  pin: List<Action> = each([], [:choose(:pin(0, :c))], [:choose(:pin(0, :d))])
+  example = each(Title.a, Title.b, Title.c)
+  opening: List<Action> = [:search(0), :retry(u8(from)), :select(example, example)]
+  ending: List<Action> = [:controls(false), :retry(u8(to)), :commit, :controls(false), :commit]
+  check_study(opening + pin + ending)
 }
