@@ -1,6 +1,6 @@
 #!/usr/bin/env python3
 """Makes the most choices on two full corpora: one of the most melodies, with the longest names, and
-one of the longest melodies, which all the avoided sets share.
+one of the longest melodies, which all the avoided sets share. RETRY has to carry them all over.
 """
 import sys
 import time
@@ -81,12 +81,20 @@ def most_melodies():
         ann.expect(f"PIN 2 {examples[0]} {pins[0]}", "OK pins=1")
         controls = controls_of(ann.expect("CONTROLS 2 100 127", "OK pairs=256"))
         assert len(set(controls) & set(others[heard + VETOES:])) == EXAMPLES
+        counts = f"version=100000 matches={len(matches)} examples=256"
+        ann.expect("RETRY 2 0", f"OK session=3 {counts} pins=1 pairs=256")
 
         for example, control in zip(examples, pins):
             ann.expect(f"PIN 2 {example} {control}", "OK")
         pairs = ann.expect("CONTROLS 2 0 0", "OK pairs=256")
         assert {tuple(line.split()[1:3]) for line in pairs} == set(zip(examples, pins))
         ann.expect("COMMIT 2 largest", "OK version=100000 pairs=256")
+
+        for session in range(4, 8):
+            ann.expect("RETRY 2 0", f"OK session={session} {counts} pins=256 pairs=256")
+        ann.expect("COMMIT 7 largest", "OK version=100000 pairs=256")
+        # With one note altered, every melody has the phrase, and so does every pin.
+        ann.expect("RETRY 7 1", "OK session=8 version=100000 matches=100000 examples=256 pins=0 pairs=0")
 
     with server("most") as (process, port):
         assert Client(port).expect("SET largest", "OK")[2:] == (
@@ -118,6 +126,9 @@ def longest_melodies():
         ann.expect(f"SELECT 2 {' '.join(matches * 8)}", "ERR ruled_out")
         ann.expect(f"SELECT 2 {matches[0]}", "OK examples=1")
         assert controls_of(ann.expect("CONTROLS 2 0 0", "OK pairs=1")) == [others[0]]
+        counts = "version=500 matches=250"
+        ann.expect("RETRY 1 0", f"OK session=3 {counts} examples=249 pins=249 pairs=249")
+        ann.expect("RETRY 2 0", f"OK session=4 {counts} examples=1 pins=0 pairs=1")
         ann.expect("UNAVOID 2 set-0", "OK avoided=49")
         ann.expect(f"UNVETO 2 {others[1]}", "OK vetoes=497")
 

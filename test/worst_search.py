@@ -1,7 +1,7 @@
 #!/usr/bin/env python3
 """Searches full corpora for the longest phrase at the largest tolerance, in every mode. Each search
-has to take under half of the server's time limit, and so does showing its matches. Other clients
-have to be served meanwhile, and a shutdown mustn't wait for searches.
+has to take under half of the server's time limit, and so does showing its matches or retrying it.
+Other clients have to be served meanwhile, and a shutdown mustn't wait for searches.
 """
 import random
 import sys
@@ -49,7 +49,14 @@ for name, notes in TUNES.items():
 
         assert len(expect_in_time(ann, "NEXT 2 1000", "OK remaining=0")) == MELODIES
 
-        ann.send("\n".join(f"{search}\nCLOSE {session}" for session in range(4, 100)))
+        found = f"OK session=4 version={MELODIES} matches={MELODIES}"
+        retrying = pool.submit(expect_in_time, ann, "RETRY 2 8", found)
+        time.sleep(0.05)
+        bo.expect("CORPUS", f"OK version={MELODIES} melodies={MELODIES}")
+        assert not retrying.done(), "another client was held up"
+        retrying.result()
+
+        ann.send("\n".join(f"{search}\nCLOSE {session}" for session in range(5, 100)))
         time.sleep(0.05)
         process.terminate()
         assert process.wait(10) == 0, "the server didn't stop cleanly"
