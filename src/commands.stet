@@ -36,10 +36,19 @@ pub fn run(edit desk: Desk, request: Request) -> Text {
     }
   }
 
-  // A new session has searched the version that was asked for.
+  // A new session has searched the version that was asked for, or that of the session it retries.
   claim every number: Int {
     if (old desk).opened(number) is none and desk.opened(number) is some(new) {
-      request is :search(query, requested) and is_search_for(new, query, requested)
+      match request {
+        :search(query, requested) => is_search_for(new, query, requested)
+        :retry(named, tolerance) => (old desk).opened(named) is some(earlier)
+          and new.query.mode == earlier.query.mode
+          and new.query.phrase == earlier.query.phrase
+          and new.query.tolerance == tolerance
+          and is_search_for(new, new.query, earlier.version)
+          and new.is_retry_of(earlier)
+        else => false
+      }
     }
   }
 
@@ -69,7 +78,7 @@ pub fn run(edit desk: Desk, request: Request) -> Text {
   claim if succeeds and request is :remove(_) { Corpus.remove returned _ }
   claim if succeeds and request is :commit(_, _) { Sets.commit returned _ }
   claim if succeeds and request is :close(number) { desk.opened(number) is none }
-  claim if succeeds and request is :search(_, _) {
+  claim if succeeds and request is :search(_, _) | :retry(_, _) {
     any number: Int {
       (old desk).opened(number) is none and desk.opened(number) is not none
     }
@@ -189,9 +198,17 @@ fn start_session(query: Query, requested: Version?) -> Session {
 
 // The search and the carrying over are one piece of work, so they share one time limit.
 fn retry_session(earlier: Session, query: Query) -> Session {
+  claim if succeeds {
+    is_search_for(result, query, earlier.version) and result.is_retry_of(earlier)
+  }
+
   corpus = database.state().corpus
   melodies = corpus.melodies(corpus.resolve(earlier.version))
-  in_background(() => earlier.retried(query, melodies))
+  session = in_background(() => earlier.retried(query, melodies))
+  prove session.query == query and session.version == earlier.version
+  prove identical(session.exclusions, earlier.exclusions)
+  prove session.is_search_of(corpus)
+  session
 }
 
 // The cursor moves only once the page is ready, so a rejection skips no hit.
