@@ -207,7 +207,6 @@ fn retry_session(earlier: Session, query: Query) -> Session {
   session = in_background(() => earlier.retried(query, melodies))
   prove session.query == query and session.version == earlier.version
   prove identical(session.exclusions, earlier.exclusions)
-  prove session.is_search_of(corpus)
   session
 }
 

@@ -170,7 +170,7 @@ pub proof fn copies_of_one_are_copies(original: Notes, one: Notes, other: Notes)
   // All three have the same Tune.
   tunes_are_exact(original, one)
   tunes_are_exact(original, other)
-  tunes_are_exact(one, other)
+  tunes_are_exact(one, other)  // So these two are copies.
 }
 
 pub proof fn copying_is_mutual() {

@@ -42,7 +42,7 @@ proof fn firsts_can_stand_in(
   prove every i, control in controls {
     profile_of(swapped[i].value) == profile_of(control.value)
   } by {
-    copies_have_one_profile(swapped[i].value, control.value)
+    copies_have_one_profile(swapped[i].value, control.value)  // Transposing keeps the range.
   }
 
   // If two stand-ins were one tune, their controls would be too.
@@ -53,10 +53,13 @@ proof fn firsts_can_stand_in(
   } by {
     if are_copies(swapped[j].notes, swapped[i].notes) {
       copies_of_one_are_copies(swapped[j].notes, swapped[i].notes, controls[j].notes)
+
+      // Now both controls are copies of one stand-in.
       copies_of_one_are_copies(swapped[i].notes, controls[j].notes, controls[i].notes)
     }
 
     if swapped[j] == swapped[i] {
+      // Both controls are copies of the stand-in that they share.
       copies_of_one_are_copies(swapped[i].notes, controls[j].notes, controls[i].notes)
     }
   }

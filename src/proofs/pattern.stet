@@ -12,7 +12,9 @@ proof fn ratios_keep_their_order(p: Ticks, q: Ticks, r: Ticks, s: Ticks) {
 
   // Cross products that differ do so by at least 1, which once scaled is worth a whole step.
   prove q * s <= ratio_scale
-  if p * s < r * q { prove (rounded + 1) * s * q <= r * ratio_scale * q }
+  if p * s < r * q {
+    prove (rounded + 1) * s * q <= r * ratio_scale * q  // The larger ratio reaches the next step.
+  }
 }
 
 proof fn restating_keeps_ratio(a: Note, b: Note, c: Note, d: Note, shift: Int, up: Int, down: Int) {
