@@ -85,6 +85,17 @@ Listeners who come back mustn't hear the pilot's tunes again. This goes on from 
 
 To make a set again, send its SEARCH line, SELECT its examples, make its choices in any order, and send CONTROLS with its likeness.
 
+## Trying another tolerance
+RETRY searches again without making you repeat your work. This goes on from above. `minor` has an altered note, so the pilot loses it at tolerance 0. The main study loses nothing, and can be committed at once.
+
+    > RETRY 1 0
+    DROPPED minor
+    OK session=3 version=4 matches=1 examples=1 pins=0 pairs=0
+    > RETRY 2 0
+    OK session=4 version=10 matches=3 examples=2 pins=1 pairs=2
+    > COMMIT 4 strict
+    OK version=10 pairs=2
+
 ## The protocol
 A request is one line of words. A reply's last line begins with `OK`, or is `ERR reason explanation` (src/rejection.stet lists them). A rejected request changes nothing, except perhaps after `maybe_saved`. LOAD and COMMIT are safe to repeat.
 
@@ -97,6 +108,7 @@ A note is `PITCH:TICKS`, a MIDI pitch from 0 to 127 and a whole duration from 1 
 | `CORPUS [@version]` | Gives the version and its number of melodies. |
 | `MELODY name [@version]` | Gives a melody's notes. |
 | `SEARCH [@version] mode tolerance note…` | Opens a session on that version, or on the latest. The mode is `interval`, `contour` or `rhythm`, and the tolerance is how many notes may be altered. |
+| `RETRY session tolerance` | Opens a new session with that one's version, mode and phrase, and carries over its examples, choices and controls. |
 | `NEXT session count` | Moves the session's cursor over up to `count` matching melodies, closest first, and shows the closest passage of each. |
 | `SELECT session name…` | Adds matches to the session's examples. |
 | `DROP session name` | Takes an example out again, with its pin. |
@@ -143,6 +155,18 @@ Vetoes, avoided sets and pins belong to one session, and each command replies wi
 
 Data from before there were choices opens as it is, and its sets can be avoided. Back it up first if you may want to go back, since the older server refuses data that has choices in it.
 
+### What RETRY carries over
+The old session stays open as it was, and the two are independent from then on. The new one's cursor is at the start. Its tolerance may be higher, lower or the same, and is checked as for SEARCH, as is the limit on sessions.
+
+| The new session gets | Except |
+|-|-|
+| The vetoes and avoided sets | None are left behind. |
+| The examples | One that's no longer a match, which the reply names in a `DROPPED` line. |
+| The pins | That of a dropped example, and one whose control now has the phrase. |
+| The controls and their likeness | If an example or a pin was left behind, or CONTROLS wouldn't give the same pairs now. |
+
+A looser search may find the phrase in a control, and a stricter one may turn a match into a nearer control. So **check the reply's `pins=` and `pairs=`,** which count what the new session has. After `pairs=0`, ask for CONTROLS before you COMMIT. RETRY never gives you other controls than the ones you had.
+
 ### Checking an older set
 A committed set never changes, so it keeps the controls that it was given under earlier rules.
 
@@ -160,7 +184,7 @@ A committed set never changes, so it keeps the controls that it was given under 
 
 Room under these quotas is never given back, even by REMOVE. So a full corpus can't be corrected: a melody can be removed, but its correction can't be loaded.
 
-On a full corpus, a search with 2 altered notes takes under a second, and one with 8 takes 3 to 5 s, whatever the phrase. Showing all of its matches takes as long again. CONTROLS takes about a second at most, with or without copies or choices. SELECT or a choice takes up to 0.2 s on the longest melodies, and other clients wait for it. Work that isn't done 60 s after it starts, as when many clients search at once, gets `ERR busy`.
+On a full corpus, a search with 2 altered notes takes under a second, and one with 8 takes 3 to 5 s, whatever the phrase. Showing all of its matches takes as long again. CONTROLS takes about a second at most, with or without copies or choices. RETRY takes at most about as long as SEARCH and CONTROLS together. SELECT or a choice takes up to 0.2 s on the longest melodies, and other clients wait for it. Work that isn't done 60 s after it starts, as when many clients search at once, gets `ERR busy`.
 
 ## How sure it is
 **Proved,** for every input:
@@ -173,8 +197,9 @@ On a full corpus, a search with 2 altered notes takes under a second, and one wi
 - A session searches just the melodies of the version that it records, which is the one that was asked for. Its version, query and matches never change.
 - A session's examples are among its own matches, in their order. SELECT and DROP change just the names given, and DROP takes that example's pin with it. NEXT moves the cursor over just the matches that it hands over to be written out. CONTROLS leaves the examples, the choices and the cursor alone.
 - Making a choice or taking it back changes just that choice, and discards the controls. Repeating one changes nothing. AVOID is given just the melodies that the saved set lists, from that set's version.
-- A LOAD, REMOVE or COMMIT that succeeds has made its edit, a SEARCH has opened a session, and a CLOSE has closed one.
-- A request changes no session but the one that it names. One that's rejected, even as `busy`, changes none.
+- A LOAD, REMOVE or COMMIT that succeeds has made its edit, a SEARCH or RETRY has opened a session, and a CLOSE has closed one.
+- A request changes no session but the one that it names. One that's rejected, even as `busy`, changes none. RETRY doesn't change the one that it names either.
+- A session that RETRY opens has searched the old one's version, mode and phrase at the given tolerance, and its cursor is at the start. It has all of the old one's vetoes and avoided sets, just those of its examples that are still matches, and just those of their pins whose controls aren't matches. It has the old controls if CONTROLS would give it the same ones, and otherwise none.
 - The search for controls gives up only if the session's choices leave no way to give each example a different tune.
 - In the set that a session commits, each example has the phrase, and each control lacks it, is as near in length and range as was asked, and is neither used twice nor a copy of another. The set has the session's query and version, and COMMIT saves no other.
 - No example or control in that set is a copy of a vetoed melody, or of one in an avoided set. Each pin is there under the name that was given, and keeps all those rules for controls. The set records just the session's choices.
@@ -185,12 +210,13 @@ On a full corpus, a search with 2 altered notes takes under a second, and one wi
 - Those about versions, and about giving up on controls, rest on the corpus being well formed (`Corpus.is_valid`). A new corpus is, and every change keeps it so, but a data folder isn't checked for that when it's opened.
 - Most are about calls that don't panic. Nothing is assumed of the graph library's choice of controls, but it isn't proved to return one.
 
-**Also checked at run time:** the store refuses any change to an earlier version or to a committed set.
+**Also checked at run time:** the store refuses any change to an earlier version or to a committed set. RETRY checks on every call that the vetoed and pinned melodies are unchanged in the version that it searched again, and that SELECT accepts the examples.
 
 **Only tested:**
 - Parsing requests and writing replies, the order of ties, and the running count of notes for the quota.
 - That controls are the nearest overall, and that a refusal names the fewest examples.
 - That VETO, AVOID and PIN are refused only for the reasons above, and in that order, and which names `ruled_out` gives.
+- When RETRY is refused, its `DROPPED` lines, and that its matches come in SEARCH's order.
 - That what SET shows makes the very same set again.
 - That an unpinned control goes by the name that was loaded first. It's proved to be the first copy among the session's candidates, but not that those are in the order of loading.
 - That confirmed writes are saved, and survive crashes and races, and that data from before choices opens.
