@@ -187,39 +187,61 @@ Room under these quotas is never given back, even by REMOVE. So a full corpus ca
 On a full corpus, a search with 2 altered notes takes under a second, and one with 8 takes 3 to 5 s, whatever the phrase. Showing all of its matches takes as long again. CONTROLS takes about a second at most, with or without copies or choices. RETRY takes at most about as long as SEARCH and CONTROLS together. SELECT or a choice takes up to 0.2 s on the longest melodies, and other clients wait for it. Work that isn't done 60 s after it starts, as when many clients search at once, gets `ERR busy`.
 
 ## How sure it is
-**Proved,** for every input:
-- Transposing a phrase or scaling its durations gives the very same pattern, and a search is given nothing else of the phrase.
+### Proved, for every input
+**Searching**
+- Transposing a phrase, or scaling all its durations alike, never changes its matches.
 - The size of a leap, in the phrase or in the melody, never decides a match by contour.
-- An alignment covers the whole phrase and its passage, the notes that it calls unaltered do agree, and its cost is the distance by which its melody is ranked. No alignment with that melody is cheaper.
-- Every melody given to a search is either a match within the tolerance, or has no such alignment at all. Matches are in order of distance.
-- A load adds just its melody to the latest version, and a removal takes out just the one named. Each is refused only for a name that's taken or missing, or a quota. No version has a name twice.
+- A search finds just the melodies that have the phrase within the tolerance, in order of distance.
+- An alignment covers the whole phrase and its passage, and its unaltered notes do agree. Its cost is the melody's distance, and no alignment with that melody is cheaper.
+
+**The corpus**
+- A load adds just its melody, and a removal takes out just the one named. No version has a name twice.
+- The corpus refuses one of those only for a name that's taken or missing, or a quota.
 - No command changes an earlier version, or changes or removes a committed set.
-- A session searches just the melodies of the version that it records, which is the one that was asked for. Its version, query and matches never change.
-- A session's examples are among its own matches, in their order. SELECT and DROP change just the names given, and DROP takes that example's pin with it. NEXT moves the cursor over just the matches that it hands over to be written out. CONTROLS leaves the examples, the choices and the cursor alone.
-- Making a choice or taking it back changes just that choice, and discards the controls. Repeating one changes nothing. AVOID is given just the melodies that the saved set lists, from that set's version.
-- A LOAD, REMOVE or COMMIT that succeeds has made its edit, a SEARCH or RETRY has opened a session, and a CLOSE has closed one.
-- A request changes no session but the one that it names. One that's rejected, even as `busy`, changes none. RETRY doesn't change the one that it names either.
-- A session that RETRY opens has searched the old one's version, mode and phrase at the given tolerance, and its cursor is at the start. It has all of the old one's vetoes and avoided sets, just those of its examples that are still matches, and just those of their pins whose controls aren't matches. It has the old controls if CONTROLS would give it the same ones, and otherwise none.
-- The search for controls gives up only if the session's choices leave no way to give each example a different tune.
-- In the set that a session commits, each example has the phrase, and each control lacks it, is as near in length and range as was asked, and is neither used twice nor a copy of another. The set has the session's query and version, and COMMIT saves no other.
-- No example or control in that set is a copy of a vetoed melody, or of one in an avoided set. Each pin is there under the name that was given, and keeps all those rules for controls. The set records just the session's choices.
 
-**Where the proofs stop:**
-- They begin at a parsed request, and don't cover the text of its reply.
-- They take the store's word for how its tables behave, and say nothing of the disk, or of running out of time or memory.
-- Those about versions, and about giving up on controls, rest on the corpus being well formed (`Corpus.is_valid`). A new corpus is, and every change keeps it so, but a data folder isn't checked for that when it's opened.
-- Most are about calls that don't panic. Nothing is assumed of the graph library's choice of controls, but it isn't proved to return one.
+**Sessions**
+- A session searches just the melodies of the version that was asked for. Its version, query and matches never change.
+- A request changes no session but the one that it names. One that's rejected, even as `busy`, changes none.
+- A SEARCH or RETRY that succeeds has opened a session, and a CLOSE has closed one.
+- NEXT moves the cursor over just the matches on its page.
+- A session's examples are among its own matches, in their order. SELECT adds just those named, and DROP takes out just the one named, with its pin.
+- Making a choice or taking it back leaves the examples and the other choices alone. AVOID uses just that set's melodies, as they were in its version.
+- Changing the examples or a choice discards the controls. Repeating a choice changes nothing.
+- CONTROLS leaves the examples, the choices and the cursor alone. It finds too few controls only if the likeness and the choices leave no way to give each example a different tune.
 
-**Also checked at run time:** the store refuses any change to an earlier version or to a committed set. RETRY checks on every call that the vetoed and pinned melodies are unchanged in the version that it searched again, and that SELECT accepts the examples.
+**RETRY**
+- It leaves the old session as it was.
+- The new session searches the same version, mode and phrase at the given tolerance, and its cursor is at the start.
+- It gets every veto and avoided set, and just the examples that are still matches. Those keep their pins, unless the pinned control now has the phrase.
+- It gets the old controls if CONTROLS would give it the same ones, and otherwise none.
 
-**Only tested:**
-- Parsing requests and writing replies, the order of ties, and the running count of notes for the quota.
-- That controls are the nearest overall, and that a refusal names the fewest examples.
-- That VETO, AVOID and PIN are refused only for the reasons above, and in that order, and which names `ruled_out` gives.
-- When RETRY is refused, its `DROPPED` lines, and that its matches come in SEARCH's order.
+**A set, when it's committed**
+- Each example has the phrase. Each control lacks it, and is as near in length and range as was asked.
+- No control is used twice, or is a copy of another.
+- No example or control is a copy of a vetoed melody, or of one in an avoided set.
+- Each pin is there under the name that was given, and keeps all those rules for controls.
+- The set that COMMIT hands to the store is the session's own, with its query, its version and just its choices.
+
+### Where the proofs stop
+- **Requests and replies.** The proofs begin once a line has been parsed, and end before the reply is written. They say nothing of what MELODY, CORPUS, SET and SETS show.
+- **Refusals.** Most rules say what a request does if it succeeds. It isn't proved that a valid request succeeds: it could be refused, panic, or run out of time or memory.
+- **Keeping or discarding controls.** Those rules are proved of the session's own steps. That each command leaves the controls as its step did is only tested.
+- **Saving.** A LOAD, REMOVE or COMMIT that succeeds is proved to have made its change, but not that the store kept it. The store's tables are taken on trust.
+- **Older data.** The rules about versions, and about too few controls, need a well-formed corpus (`Corpus.is_valid`). A new one is, and every change keeps it so, but a data folder isn't checked for that when it's opened. An older set may break today's rules (see "Checking an older set").
+
+### Checked on every call
+- The store refuses any change to an earlier version or to a committed set.
+- RETRY checks that the vetoed and pinned melodies are unchanged in the version that it searched again, and that SELECT accepts the examples.
+
+### Only tested
+- Parsing requests and writing replies, including the names in `ruled_out` and RETRY's `DROPPED` lines.
+- That a command is refused only for the reasons given above, and in that order.
+- The order of equally close matches, after SEARCH or RETRY, and which of a melody's equally close passages is shown.
+- That controls are the nearest overall, and that `no_controls` names the fewest examples.
+- That an unpinned control goes by the name that was loaded first.
 - That what SET shows makes the very same set again.
-- That an unpinned control goes by the name that was loaded first. It's proved to be the first copy among the session's candidates, but not that those are in the order of loading.
 - That confirmed writes are saved, and survive crashes and races, and that data from before choices opens.
+- The running count of notes for the quota.
 - That late work gets `ERR busy`. slow/busy.py tries that on the built server.
 
 Distances are also compared with a plain edit distance, and whole studies with plain lists. The scripts in test/ run the largest sizes.
