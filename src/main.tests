@@ -1,4 +1,5 @@
 // These tests run the real main on a simulated network, disk and clock.
+import net
 import tasks
 import server/scenarios { power_loss, set_disk_fault, start, write_bytes }
 
@@ -54,6 +55,36 @@ test "a reply doesn't wait for a slow request that was sent after its own" {
     expect write_bytes("ann", "MELODY a\nLOAD b 60:1\n", 1s).bytes() == "OK 60:1\n"
     expect write_bytes("ann", "", 10s).bytes() == "OK version=2\n"
     set_disk_fault(:ok)
+  })
+}
+
+// ## Unfinished lines
+
+// Unlike a named connection, this one can leave its replies unread, or close just its sending side.
+fn connect() -> net.Conn { net.connect("127.0.0.1", 8090) }
+
+// Returns all that arrives until the server closes the connection. A reset fails the test.
+fn read_to_end(socket: net.Conn) -> Text {
+  var replies = List<u8>()
+  while socket.next() is some(bytes) { replies.extend(bytes) }
+  replies.utf8_lossy()
+}
+
+// Sends the text and closes the sending side, as piping in a file does. Returns the replies.
+fn pipe_in(text: Str) -> Text {
+  socket = connect()
+  socket.add(text)
+  Net.shutdown(socket)
+  read_to_end(socket)
+}
+
+const unfinished_line = "ERR unfinished_line the last line had no newline, so it wasn't run\n"
+
+test "a last line without a newline isn't run, and gets an error unless it's blank" {
+  with_server(() => {
+    expect pipe_in("LOAD a 60:1 62:1\nLOAD b 60:1 64:1") == "OK version=1\n{unfinished_line}"
+    expect send("bo", "CORPUS") == "OK version=1 melodies=1"
+    expect pipe_in("CORPUS\n  ") == "OK version=1 melodies=1\n"
   })
 }
 
