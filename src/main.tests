@@ -88,6 +88,42 @@ test "a last line without a newline isn't run, and gets an error unless it's bla
   })
 }
 
+type Line = load | corpus | blank
+type Script = List<(Line, Bool)> where it.size <= 5  // The Bool is whether the line ends in CR LF.
+
+test "wherever a script is cut, its finished lines run, and the rest is refused or blank" (
+  script: Script,
+  cut: u8,
+) {
+  var whole = ""
+  for i, (line, has_cr) in script {
+    whole.add(match line {
+      :load => "LOAD m{i} 60:1 62:10"
+      :corpus => " CORPUS"
+      :blank => " \t"
+    })
+
+    whole.add(if has_cr { "\r\n" } else { "\n" })
+  }
+
+  sent = whole.first_bytes(whole.size - cut % (whole.size + 1))
+  var expected = "", loads = 0
+  for (line, _) in script[..sent.count("\n")] {
+    if line is :load { loads += 1 }
+    expected.add(match line {
+      :load => "OK version={loads}\n"
+      :corpus => "OK version={loads} melodies={loads}\n"
+      :blank => ""
+    })
+  }
+
+  if sent.split('\n').last() is some(rest) and not rest.is_blank() { expected.add(unfinished_line) }
+  with_server(() => {
+    expect pipe_in(sent) == expected
+    expect send("bo", "CORPUS") == "OK version={loads} melodies={loads}"
+  })
+}
+
 // ## The corpus
 
 test "a load makes a new version, unless it repeats one" {
