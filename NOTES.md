@@ -23,6 +23,7 @@ RETRY's ticket has it carry over the pins and the controls. In two cases that wo
 14. RETRY leaves my old session open and exactly as it was. What I do later in either session never changes the other.
 15. The session that RETRY opens has just the matches that SEARCH gives for that version and tolerance, whatever has been loaded or removed since.
 16. RETRY loses no veto and no avoided set.
+17. A line that I haven't finished never runs. If I stop sending there and keep reading, I'm told.
 
 ## Other rules
 - A command in lower case isn't one. A line that isn't a command, or is over 256 KiB, gets an error and closes the connection. A blank line is ignored.

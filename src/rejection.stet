@@ -29,6 +29,7 @@ pub table Rejection | explanation: Str {
   busy              | "the work wasn't finished in time, so try later or ask for less"
   full              | "the server has no room for that"
   line_too_long     | "a line has at most 256 KiB"
+  unfinished_line   | "the last line had no newline, so it wasn't run"
   not_saved         | "the change couldn't be saved, so send it again later"
   maybe_saved       | "the change may not have been saved, so send it again later"
 }

@@ -28,7 +28,12 @@ pub fn handle_connection(edit connection: listener.Connection) {
   var desk = Desk()
   loop {
     connection.mark_idle()  // A shutdown doesn't wait for a connection that is between requests.
-    line = connection.read_line(max_line_size)
+    line = connection.read_line(max_line_size) catch :closed {
+      // What's left may have been cut short, so it mustn't run.
+      if connection.buffered().trim().is_empty() { return }
+      return send(edit connection, error_line(:unfinished_line))
+    }
+
     if line.trim().is_empty() { continue }
 
     reply = commands.run(edit desk, protocol.parse(line)) catch e {
