@@ -1,7 +1,7 @@
 // These tests run the real main on a simulated network, disk and clock.
 import net
 import tasks
-import server/scenarios { power_loss, set_disk_fault, start, write_bytes }
+import server/scenarios { power_loss, set_disk_fault, start, wait, write_bytes }
 
 with scenarios
 
@@ -121,6 +121,64 @@ test "wherever a script is cut, its finished lines run, and the rest is refused 
   with_server(() => {
     expect pipe_in(sent) == expected
     expect send("bo", "CORPUS") == "OK version={loads} melodies={loads}"
+  })
+}
+
+// ## Pauses
+
+const big = " 127:1000000".repeat(10_000)
+
+// Sends the text, and returns the next `size` bytes of replies, or all that there are.
+fn exchange(socket: net.Conn, text: Str, size: Int) -> Text {
+  socket.add(text)
+  var replies = List<u8>()
+  while replies.size < size and socket.next() is some(bytes) { replies.extend(bytes) }
+  replies.utf8_lossy()
+}
+
+fn expect_replies(socket: net.Conn, text: Str, replies: Str) {
+  expect exchange(socket, text, replies.size) == replies
+}
+
+// Loads `a` and `big`. The connection that's returned has session 1, whose only match is `a`.
+fn connect_with_session() -> net.Conn {
+  socket = connect()
+  expect_replies(socket, "LOAD a 60:1 62:1\n", "OK version=1\n")
+  expect_replies(socket, "SEARCH interval 0 60:1 62:1\n", "OK session=1 version=1 matches=1\n")
+  expect_replies(socket, "LOAD big{big}\n", "OK version=2\n")
+  socket
+}
+
+test "a pause within a line costs no session" {
+  with_server(() => {
+    ann = connect_with_session()
+    ann.add("SELECT 1 ")
+    wait(100s)
+    expect_replies(ann, "a\n", "OK examples=1\n")
+  })
+}
+
+test "a pause with replies unread costs none of them, and holds up nobody else" {
+  with_server(() => {
+    ann = connect_with_session()
+    expect_replies(ann, "SELECT 1 a\n", "OK examples=1\n")
+    ann.add("MELODY big\n".repeat(300) + "DROP 1 a\n")
+    wait(50s)
+    expect write_bytes("bo", "CORPUS\n", 100ms).bytes() == "OK version=2 melodies=2\n"
+    wait(50s)
+    expect_replies(ann, "", "OK{big}\n".repeat(300) + "OK examples=0\n")
+  })
+}
+
+test "2 hours of silence end a connection with an error, and its unfinished line doesn't run" {
+  unfinished = each("", "LOAD a 60:1")
+  with_server(() => {
+    ann = connect()
+    ann.add(unfinished)
+    began = Clock.monotonic()
+    expect read_to_end(ann) == "ERR idle the connection was silent for 2 hours\n"
+    expect 2h <= Clock.monotonic() - began < 2h + 1m
+    expect send("bo", "CORPUS") == "OK version=0 melodies=0"
   })
 }
 
