@@ -1,7 +1,7 @@
 // These tests run the real main on a simulated network, disk and clock.
 import net
 import tasks
-import server/scenarios { power_loss, set_disk_fault, start, wait, write_bytes }
+import server/scenarios { power_loss, send_sigterm, set_disk_fault, start, wait, write_bytes }
 
 with scenarios
 
@@ -167,6 +167,53 @@ test "a pause with replies unread costs none of them, and holds up nobody else" 
     expect write_bytes("bo", "CORPUS\n", 100ms).bytes() == "OK version=2 melodies=2\n"
     wait(50s)
     expect_replies(ann, "", "OK{big}\n".repeat(300) + "OK examples=0\n")
+  })
+}
+
+// After `many_replies` the server is still writing, and after `few_replies` it has finished.
+type Place = between_requests | within_line | few_replies | many_replies
+type Seconds = Int where 0 < it < 7200
+type Pauses = List<(Place, Seconds)> where it.size <= 4
+
+fn check_pauses(pauses: [(Place, Seconds)]) {
+  with_server(() => {
+    ann = connect_with_session()
+    for (place, seconds) in pauses {
+      (text, replies) = match place {
+        :between_requests => ("", "")
+        :within_line => ("CORPUS", "OK version=2 melodies=2\n")
+        :few_replies => ("CORPUS\n", "OK version=2 melodies=2\n")
+        :many_replies => ("MELODY big\n".repeat(3), "OK{big}\n".repeat(3))
+      }
+
+      expect_replies(ann, "CORPUS\n", "OK version=2 melodies=2\n")
+      ann.add(text)
+      wait(Duration.from_seconds(seconds), jumps: 10)
+      expect pipe_in("CORPUS\n") == "OK version=2 melodies=2\n"
+      expect_replies(ann, if place is :within_line { "\n" } else { "" }, replies)
+    }
+
+    expect_replies(ann, "SELECT 1 a\n", "OK examples=1\n")
+  })
+}
+
+test "no pauses of under 2 hours cost a session or a reply, wherever they come" (pauses: Pauses) {
+  check_pauses(pauses)
+}
+
+test "the longest pause may come twice running, in any two places" {
+  check_pauses([(each(Place.all), 7199), (each(Place.all), 7199)])
+}
+
+test "the server stops within 4 s, wherever a client has paused" {
+  text = each("", "SELECT 1 ", "CORPUS\n", "MELODY big\n".repeat(3))
+  with_server(() => {
+    ann = connect_with_session()
+    ann.add(text)
+    wait(10s)
+    began = Clock.monotonic()
+    send_sigterm()
+    expect Clock.monotonic() - began <= 4s
   })
 }
 

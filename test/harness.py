@@ -6,10 +6,10 @@ import subprocess
 
 
 @contextlib.contextmanager
-def server(folder):
+def server(folder, **variables):
     """Yields the process and its port, and kills it afterward."""
     command = [os.environ["PROGRAM"], "--listen", "127.0.0.1:0", "--data", folder]
-    process = subprocess.Popen(command, stdout=subprocess.PIPE, text=True)
+    process = subprocess.Popen(command, stdout=subprocess.PIPE, text=True, env=os.environ | variables)
     try:
         yield process, int(process.stdout.readline().rsplit(":", 1)[1])
     finally:
@@ -19,7 +19,8 @@ def server(folder):
 
 class Client:
     def __init__(self, port):
-        self.stream = socket.create_connection(("127.0.0.1", port), timeout=120).makefile("rw")
+        self.socket = socket.create_connection(("127.0.0.1", port), timeout=120)
+        self.stream = self.socket.makefile("rw")
 
     def send(self, request):
         self.stream.write(request + "\n")

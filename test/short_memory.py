@@ -1,0 +1,56 @@
+#!/usr/bin/env python3
+"""Runs a full corpus in 256 MB, which has room for 8 connections and some 40 sessions."""
+import random
+import sys
+import time
+from concurrent.futures import ThreadPoolExecutor
+
+sys.dont_write_bytecode = True
+from harness import Client, server
+
+MELODIES, LOADERS = 100_000, 32
+SEARCH = "SEARCH contour 1 60:1 62:1 64:1 60:1"
+NOTES = [f"{pitch}:{ticks}" for pitch in range(55, 71) for ticks in range(1, 5)]
+rng = random.Random(1)
+loads = [f"LOAD m{i} {' '.join(rng.choices(NOTES, k=50))}" for i in range(MELODIES)]
+
+
+def load(port, requests):
+    client = Client(port)
+    for request in requests:
+        client.expect(request, "OK")
+
+
+def connect_with_sessions(port):
+    client = Client(port)
+    for number in range(1, 9):
+        client.expect(SEARCH, f"OK session={number} ")
+    return client
+
+
+def check_pauses(port, busy):
+    """Neither the shortage of memory nor a newcomer may end a connection that has paused."""
+    silent = [Client(port) for _ in range(8 - len(busy))]
+    pager, *typists = busy
+    melody = pager.ask("MELODY m0")
+    pager.send("\n".join(["MELODY m0"] * 5000))
+    for client in typists:
+        client.socket.sendall(b"SELECT 1 ")
+
+    time.sleep(8)
+    Client(port).expect("CORPUS", "ERR full ")
+
+    for client in typists:
+        client.expect("m0", "OK examples=1")
+    for _ in range(5000):
+        assert pager.receive() == melody
+    pager.expect("SELECT 1 m0", "OK examples=1")
+    for client in silent:
+        client.expect("CORPUS", "OK")
+
+
+with server("data") as (process, port), ThreadPoolExecutor(LOADERS) as pool:
+    list(pool.map(lambda i: load(port, loads[i::LOADERS]), range(LOADERS)))
+
+with server("data", STET_MEMORY="256M") as (process, port):
+    check_pauses(port, [connect_with_sessions(port) for _ in range(4)])
