@@ -24,9 +24,12 @@ RETRY's ticket has it carry over the pins and the controls. In two cases that wo
 15. The session that RETRY opens has just the matches that SEARCH gives for that version and tolerance, whatever has been loaded or removed since.
 16. RETRY loses no veto and no avoided set.
 17. A line that I haven't finished never runs. If I stop sending there and keep reading, I'm told.
+18. No pause of under 2 hours loses my sessions or any of my replies.
 
 ## Other rules
 - A command in lower case isn't one. A line that isn't a command, or is over 256 KiB, gets an error and closes the connection. A blank line is ignored.
+- A paused client keeps its place, even if it has never sent anything. When the server is full, it's the newcomer who gets `ERR full`.
+- A line that's still unfinished after 2 hours of silence gets `ERR idle` alone.
 - Everyone who can reach the port is trusted, and may do everything. No client's share is limited, and a search runs on after its client has left.
 - Room under the quotas is never given back. Removed melodies and committed sets count for good.
 - An altered note is one that's changed, missing or extra. It counts once, even though a wrong pitch spoils two intervals.

@@ -30,6 +30,7 @@ pub table Rejection | explanation: Str {
   full              | "the server has no room for that"
   line_too_long     | "a line has at most 256 KiB"
   unfinished_line   | "the last line had no newline, so it wasn't run"
+  idle              | "the connection was silent for 2 hours"
   not_saved         | "the change couldn't be saved, so send it again later"
   maybe_saved       | "the change may not have been saved, so send it again later"
 }

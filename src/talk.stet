@@ -15,9 +15,13 @@ const max_line_size = 256 << 10  // This is about twice what the longest melody 
 // A script may send a whole corpus before it reads a reply, and the largest takes 74 MB.
 const max_sent_ahead = 80 << 20
 
+// Sessions end with their connection, and choosing examples takes a while.
+const max_pause = 2h
+
 pub const options: listener.Options = listener.Options {
-  idle_timeout: 2h,  // Sessions end with their connection, and choosing examples takes a while.
-  request_read_timeout: 30s,
+  idle_timeout: max_pause,
+  write_timeout: max_pause,
+  evict_when_full: :never,  // A client keeps its place, even if it hasn't sent anything yet.
   shutdown_timeout: 4s,
   files_per_connection: 0,
   memory_per_connection: 16 << 20,  // A session of the largest corpus holds up to 2 MB.
@@ -62,7 +66,8 @@ pub fn send_goodbye(socket: net.Conn, reason: listener.EndReason) {
   match reason {
     :full => _ = Net.write(socket, "{error_line(:full)}\n")
     :too_long => _ = Net.write(socket, "{error_line(:line_too_long)}\n")
-    :draining | :idle | :stopped(_) | :closed | :aborted => {}
+    :idle => _ = Net.write(socket, "{error_line(:idle)}\n")
+    :draining | :stopped(_) | :closed | :aborted => {}
   }
 }
 
