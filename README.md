@@ -124,7 +124,7 @@ A note is `PITCH:TICKS`, a MIDI pitch from 0 to 127 and a whole duration from 1 
 | `SET name`, `SETS` | Shows a committed set, or lists their names. |
 
 ### Pauses
-You may pause for up to 2 hours between requests, within a line, or with replies unread, and nobody else waits for you. After 2 hours of silence the connection ends, and its last line is `ERR idle`, unless unread replies leave no room for it.
+You may pause for up to 2 hours between requests, within a line, or with replies unread, and nobody else waits for you. The replies are kept for you even after you've closed your sending side, or an error has ended the connection. After 2 hours of silence the connection ends, and its last line is `ERR idle`, unless unread replies leave no room for it.
 
 The server can only see that you're reading when your system takes more from it, which can be hundreds of KB at a time. So paging slowly through replies may count as silence.
 

@@ -205,8 +205,26 @@ test "the longest pause may come twice running, in any two places" {
   check_pauses([(each(Place.all), 7199), (each(Place.all), 7199)])
 }
 
+// The simulated network holds 64 KB, so some of these replies leave no room for the error.
+test "a connection that ends with an error waits for its replies to be read" {
+  count = each(2729..2733)
+  (ending, error) = each(
+    ("CORPUS", unfinished_line),
+    ("HELLO\n", "ERR unknown_command that isn't a command\n"),
+    ("x".repeat(500_000), "ERR line_too_long a line has at most 256 KiB\n"),
+  )
+  with_server(() => {
+    ann = connect()
+    ann.add("CORPUS\n".repeat(count) + ending)
+    Net.shutdown(ann)
+    wait(2h - 1s, jumps: 10)
+    expect read_to_end(ann) == "OK version=0 melodies=0\n".repeat(count) + error
+  })
+}
+
 test "the server stops within 4 s, wherever a client has paused" {
-  text = each("", "SELECT 1 ", "CORPUS\n", "MELODY big\n".repeat(3))
+  text =
+    each("", "SELECT 1 ", "CORPUS\n", "MELODY big\n".repeat(3), "CORPUS\n".repeat(2730) + "HELLO\n")
   with_server(() => {
     ann = connect_with_session()
     ann.add(text)

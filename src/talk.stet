@@ -7,6 +7,7 @@ import ./commands
 import ./controls { NoControls }
 import ./desk { Desk }
 import ./exclusions { RuledOut }
+import ./parting
 import ./protocol
 import ./rejection { Rejection }
 
@@ -22,7 +23,8 @@ pub const options: listener.Options = listener.Options {
   idle_timeout: max_pause,
   write_timeout: max_pause,
   evict_when_full: :never,  // A client keeps its place, even if it hasn't sent anything yet.
-  shutdown_timeout: 4s,
+  on_end_timeout: forever,  // `hang_up` has its own limit.
+  drain_timeout: 3400ms,  // It stops within 4 s. `shutdown_timeout` would also cut `hang_up` short.
   files_per_connection: 0,
   memory_per_connection: 16 << 20,  // A session of the largest corpus holds up to 2 MB.
   limits: tasks.Limits { cpu: :per_slice(commands.max_work_time * 2) },
@@ -34,8 +36,8 @@ pub fn handle_connection(edit connection: listener.Connection) {
     connection.mark_idle()  // A shutdown doesn't wait for a connection that is between requests.
     line = connection.read_line(max_line_size) catch :closed {
       // What's left may have been cut short, so it mustn't run.
-      if connection.buffered().trim().is_empty() { return }
-      return send(edit connection, error_line(:unfinished_line))
+      if connection.buffered().trim().is_empty() { return hang_up(connection.socket, none) }
+      return hang_up(connection.socket, :unfinished_line)
     }
 
     if line.trim().is_empty() { continue }
@@ -43,7 +45,7 @@ pub fn handle_connection(edit connection: listener.Connection) {
     reply = commands.run(edit desk, protocol.parse(line)) catch e {
       match e {
         // The client may be speaking another protocol, so its later lines mustn't run as commands.
-        Rejection(:unknown_command) => return send(edit connection, error_line(:unknown_command))
+        Rejection(:unknown_command) => return hang_up(connection.socket, :unknown_command)
         Rejection(reason) => error_line(reason)
         NoControls(left) => "{error_line(:no_controls)} {left.examples.join(" ")}"
         RuledOut(barred) => "{error_line(:ruled_out)} {barred.names.join(" ")}"
@@ -54,21 +56,21 @@ pub fn handle_connection(edit connection: listener.Connection) {
       }
     }
 
-    send(edit connection, reply)
+    connection.send_while_reading("{reply}\n", max_sent_ahead)
   }
-}
-
-fn send(edit connection: listener.Connection, reply: Str) {
-  connection.send_while_reading("{reply}\n", max_sent_ahead)
 }
 
 pub fn send_goodbye(socket: net.Conn, reason: listener.EndReason) {
   match reason {
     :full => _ = Net.write(socket, "{error_line(:full)}\n")
-    :too_long => _ = Net.write(socket, "{error_line(:line_too_long)}\n")
-    :idle => _ = Net.write(socket, "{error_line(:idle)}\n")
+    :too_long => hang_up(socket, :line_too_long)
+    :idle => hang_up(socket, :idle)
     :draining | :stopped(_) | :closed | :aborted => {}
   }
+}
+
+fn hang_up(socket: net.Conn, reason: Rejection?) {
+  parting.hang_up(socket, reason.map(it => "{error_line(it)}\n") else "", max_pause)
 }
 
 fn error_line(reason: Rejection) -> Text { "ERR {reason.name} {reason.explanation}" }
