@@ -99,7 +99,7 @@ RETRY searches again without making you repeat your work. This goes on from abov
 ## The protocol
 A request is one line of words. A reply's last line begins with `OK`, or is `ERR reason explanation` (src/rejection.stet lists them). A rejected request changes nothing, except perhaps after `maybe_saved`. LOAD and COMMIT are safe to repeat.
 
-**Every request needs its newline,** even a file's last. One without it may have been cut short, so it never runs. If you close your sending side there, it gets `ERR unfinished_line` after all the earlier replies, unless it's blank.
+**Every request needs its newline,** even a file's last. One without it may have been cut short, so it never runs. If you close your sending side there, or the server is stopped, it gets `ERR unfinished_line` after all the earlier replies, unless it's blank.
 
 A note is `PITCH:TICKS`, a MIDI pitch from 0 to 127 and a whole duration from 1 to 1,000,000, in any unit. A name is up to 128 letters, digits and `- _ . /`.
 

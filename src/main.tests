@@ -38,6 +38,19 @@ test "a line that's too long is rejected" {
   })
 }
 
+test "a line may have 256 KiB without its ending, however it's split" {
+  (ending, excess, held_back) = (each("\n", "\r\n"), each(0, 1), each(0..4))
+  line = "CORPUS".pad_end((256 << 10) + excess) + ending
+  with_server(() => {
+    ann = connect()
+    ann.add(line[..line.size - held_back])
+    wait(1s)
+    ann.add(line[line.size - held_back..])
+    expect exchange(ann, "", 1)
+      .starts_with(if excess == 0 { "OK version=0 " } else { "ERR line_too_long " })
+  })
+}
+
 test "a name that isn't UTF-8 is only a bad name, and the sessions stay open" {
   with_server(() => {
     expect send("ann", search_jacques) == "OK session=1 version=0 matches=0"
@@ -85,6 +98,18 @@ test "a last line without a newline isn't run, and gets an error unless it's bla
     expect pipe_in("LOAD a 60:1 62:1\nLOAD b 60:1 64:1") == "OK version=1\n{unfinished_line}"
     expect send("bo", "CORPUS") == "OK version=1 melodies=1"
     expect pipe_in("CORPUS\n  ") == "OK version=1 melodies=1\n"
+  })
+}
+
+test "a line that's unfinished when the server stops isn't run, and gets an error" {
+  with_server(() => {
+    ann = connect()
+    ann.add("LOAD a 60:1 62:1")
+    wait(1s)
+    send_sigterm()
+    expect read_to_end(ann) == unfinished_line
+    start([])
+    expect send("bo", "CORPUS") == "OK version=0 melodies=0"
   })
 }
 

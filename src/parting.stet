@@ -7,12 +7,14 @@ import server/listener
 // Sends `last_words`, and returns once the client's system has all that was sent. It gives up if
 // the client leaves, or takes nothing for `max_pause`, or the server is stopping.
 pub fn hang_up(socket: net.Conn, last_words: [u8], max_pause: Duration) {
+  // This doesn't wait, so it works even if a shutdown has canceled the task.
+  :sent(count) = Net.write_some(socket, last_words) else return
+  rest = last_words[count..]
   tasks.cancel_when(
     () => {
-      if tasks.idle_write_timeout(max_pause, () => Net.write(socket, last_words)) is :sent {
-        Net.shutdown(socket)
-        wait_until_received(socket, max_pause)
-      }
+      :sent = tasks.idle_write_timeout(max_pause, () => Net.write(socket, rest)) else return
+      Net.shutdown(socket)
+      wait_until_received(socket, max_pause)
     },
     () => discard_input(socket),
   )

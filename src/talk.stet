@@ -31,12 +31,14 @@ pub const options: listener.Options = listener.Options {
 }
 
 pub fn handle_connection(edit connection: listener.Connection) {
+  // An unfinished line may have been cut short, so it never runs.
+  claim before protocol.parse(line) { line.ends_with("\n") }
+
   var desk = Desk()
   loop {
-    connection.mark_idle()  // A shutdown doesn't wait for a connection that is between requests.
-    line = connection.read_line(max_line_size) catch :closed {
-      // What's left may have been cut short, so it mustn't run.
-      if connection.buffered().trim().is_empty() { return hang_up(connection.socket, none) }
+    var line = List<u8>()
+    read_line(edit connection, edit line) catch :closed | :draining {
+      if line.trim().is_empty() { return hang_up(connection.socket, none) }
       return hang_up(connection.socket, :unfinished_line)
     }
 
@@ -57,6 +59,25 @@ pub fn handle_connection(edit connection: listener.Connection) {
     }
 
     connection.send_while_reading("{reply}\n", max_sent_ahead)
+  }
+}
+
+// Reads up to and including a newline. If it fails, `line` has what had arrived.
+//
+// When memory is short, the listener ends connections that pause within a request. So unlike
+// `connection.read_line`, this takes each piece as it comes, and always waits as an idle
+// connection.
+fn read_line(edit connection: listener.Connection, edit line: List<u8>) {
+  while not line.ends_with("\n") {
+    connection.mark_idle()  // A shutdown doesn't wait for it either.
+    _ = connection.peek(1)
+    arrived = connection.buffered().first_items(max_line_size)
+    piece = arrived.first_items(arrived.find_or_end('\n') + 1)
+    line.extend(piece)
+    connection.skip(piece.size)
+
+    text = line.strip_suffix("\n") else line
+    if (text.strip_suffix("\r") else text).size > max_line_size { fail listener.EndReason.too_long }
   }
 }
 
