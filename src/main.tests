@@ -1003,6 +1003,35 @@ test "a pin is left behind if its control has the phrase at the new tolerance" {
   })
 }
 
+test "a retry names each pin that it leaves behind, unless it drops the pin's example" {
+  with_server(() => {
+    send_all("ann", [
+      "LOAD exact 60:1 62:1 64:1 65:1 67:1",
+      "LOAD long 62:1 64:1 66:1 67:1 69:1 69:1",
+      "LOAD near 60:1 62:1 63:1 65:1 67:1",
+      "LOAD loose 60:1 61:1 63:1 65:1 67:1 67:1",
+      "LOAD down 67:1 65:1 64:1 62:1 60:1",
+      "SEARCH interval 0 {scale}",
+      "SELECT 1 long exact",
+      "PIN 1 long loose",
+      "PIN 1 exact near",
+    ])
+    expect pairs_from("CONTROLS 1 0 0") == "exact=near long=loose"
+    expect send("ann", "RETRY 1 1")
+      == "UNPINNED exact near\nOK session=2 version=5 matches=3 examples=2 pins=1 pairs=0"
+    expect send("ann", "RETRY 1 2") == """
+      UNPINNED exact near
+      UNPINNED long loose
+      OK session=3 version=5 matches=4 examples=2 pins=0 pairs=0
+      """
+    expect send("ann", "RETRY 1 0") == "OK session=4 version=5 matches=2 examples=2 pins=2 pairs=2"
+
+    send_all("ann", ["SELECT 2 near", "PIN 2 near down"])
+    expect send("ann", "RETRY 2 0")
+      == "DROPPED near\nOK session=5 version=5 matches=2 examples=2 pins=1 pairs=0"
+  })
+}
+
 test "a veto goes with a retry, whether its melody becomes a match or stops being one" {
   with_server(() => {
     load_scales()
