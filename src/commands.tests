@@ -281,6 +281,7 @@ fn Study.retry(edit self, edit desk: Desk, tolerance: Int) {
   (@session, @tolerance) = (@session + 1, tolerance)
   hits = @hits()
   dropped = @examples.filter(it => not hits.has(it))
+  (examples, pins) = (@examples, @choices.pins)
   @unseen = hits
   @set_examples(@examples.filter(it => hits.has(it)))
   @choices.pins.retain(
@@ -297,8 +298,18 @@ fn Study.retry(edit self, edit desk: Desk, tolerance: Int) {
     }
   }
 
+  // Whatever the new session lacks is named, and nothing else is.
+  var losses = ""
+  for example in examples {
+    if not @examples.has(example) {
+      losses.add("DROPPED {example.title}\n")
+    } else if pins.get(example.title) is some(pin) and not @choices.pins.has(example.title) {
+      losses.add("UNPINNED {example.title} {pin.title}\n")
+    }
+  }
+
   expect reply
-    == dropped.map(it => "DROPPED {it.title}\n").join("")
+    == losses
       + "OK session={@session} version={@version} matches={hits.size} examples={@examples.size}"
       + " pins={@choices.pins.size} pairs={if @set is none { 0 } else { @examples.size }}"
 }
@@ -501,4 +512,13 @@ test "a set that's taken from each tolerance to each other agrees with plain lis
   opening: List<Action> = [:search(0), :retry(u8(from)), :select(example, example)]
   ending: List<Action> = [:controls(false), :retry(u8(to)), :commit, :controls(false), :commit]
   check_study(opening + pin + ending)
+}
+
+type Pinning = List<(u8, Title)> where it.size <= 8
+
+test "a retry names just the examples and pins that it leaves behind" (pinning: Pinning) {
+  (from, to) = (each(0..2), each(0..3))
+  opening: List<Action> = [:search(0), :retry(u8(from)), :select(:g, :a), :select(:h, :b)]
+  pins = pinning.map(((example, control)) => Action.choose(:pin(example, control)))
+  check_study(opening + pins + [:retry(u8(to))])
 }
