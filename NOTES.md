@@ -1,10 +1,7 @@
 # Notes
 
 ## Open questions
-RETRY's ticket has it carry over the pins and the controls. In two cases that would break a rule below, so the rule is kept.
-
-1. **Should a pin whose control has the phrase at the new tolerance be left behind, or should RETRY be refused?** Keeping it would break rules 4 and 12. For now the pin goes, its example stays, and the controls are discarded. Only `pins=` and `pairs=0` show it, since the ticket gives the reply no line for it.
-2. **If CONTROLS would give other controls at the new tolerance, should RETRY discard the old ones, or replace them?** A looser search can find the phrase in a control (rule 4), and after a stricter one a former match can be a nearer control, so that SET wouldn't make the set again (rule 13). For now they're discarded, so that nobody commits controls that they haven't seen.
+None.
 
 ## Rules that always hold
 1. Transposing my phrase, or scaling all its durations alike, never changes my matches.
@@ -25,6 +22,7 @@ RETRY's ticket has it carry over the pins and the controls. In two cases that wo
 16. RETRY loses no veto and no avoided set.
 17. A line that I haven't finished never runs. If I stop sending there and keep reading, I'm told.
 18. No pause of under 2 hours loses my sessions or any of my replies.
+19. RETRY's reply accounts for every example and pin that it leaves behind, and names no others.
 
 ## Other rules
 - A command in lower case isn't one. A line that isn't a command, or is over 256 KiB, gets an error and closes the connection. A blank line is ignored.
@@ -55,6 +53,7 @@ RETRY's ticket has it carry over the pins and the controls. In two cases that wo
 - `no_controls` names its examples in their order, whether they're pinned or not.
 - RETRY gives `bad_tolerance` for a tolerance over 8 before it looks for the session. Then come `no_session`, `bad_tolerance` for a phrase that's too short, and `too_many_sessions`.
 - RETRY isn't refused for want of controls. It opens the session without them.
+- RETRY discards controls that CONTROLS wouldn't give again, even if the new ones would be only as near. It never replaces them unseen.
 - A session stays open after COMMIT. Committing to a name that's taken succeeds only with the very same set, which includes its choices.
 - Sets that were committed under the stricter rule for contours, or with copies as controls, stay as they are. Making such a set again from its version may give another, which can't be committed under the same name.
 - A session that hasn't been committed is lost when its connection ends or the server stops.

@@ -169,10 +169,10 @@ The old session stays open as it was, and the two are independent from then on. 
 |-|-|
 | The vetoes and avoided sets | None are left behind. |
 | The examples | One that's no longer a match, which the reply names in a `DROPPED` line. |
-| The pins | That of a dropped example, and one whose control now has the phrase. |
+| The pins | That of a dropped example, which gets no line of its own. One whose control now has the phrase, which the reply names as `UNPINNED example control`. |
 | The controls and their likeness | If an example or a pin was left behind, or CONTROLS wouldn't give the same pairs now. |
 
-A looser search may find the phrase in a control, and a stricter one may turn a match into a nearer control. So **check the reply's `pins=` and `pairs=`,** which count what the new session has. After `pairs=0`, ask for CONTROLS before you COMMIT. RETRY never gives you other controls than the ones you had.
+Those lines come before the `OK`, in the examples' order. A looser search may find the phrase in a control, and a stricter one may turn a match into a control that's nearer, or just as near. So **check the reply's `pairs=`,** which counts the controls that the new session has. After `pairs=0`, ask for CONTROLS before you COMMIT. RETRY never gives you other controls than the ones you had.
 
 ### Checking an older set
 A committed set never changes, so it keeps the controls that it was given under earlier rules.
@@ -221,6 +221,7 @@ On a full corpus, a search with 2 altered notes takes under a second, and one wi
 - The new session searches the same version, mode and phrase at the given tolerance, and its cursor is at the start.
 - It gets every veto and avoided set, and just the examples that are still matches. Those keep their pins, unless the pinned control now has the phrase.
 - It gets the old controls if CONTROLS would give it the same ones, and otherwise none.
+- Its list of what stayed behind has every example that the new session lacks, every pin that a kept example lacks, and nothing else. Turning that list into `DROPPED` and `UNPINNED` lines, and their order, are only tested.
 
 **A set, when it's committed**
 - Each example has the phrase. Each control lacks it, and is as near in length and range as was asked.
@@ -241,7 +242,7 @@ On a full corpus, a search with 2 altered notes takes under a second, and one wi
 - RETRY checks that the vetoed and pinned melodies are unchanged in the version that it searched again, and that SELECT accepts the examples.
 
 ### Only tested
-- Parsing requests and writing replies, including the names in `ruled_out` and RETRY's `DROPPED` lines.
+- Parsing requests and writing replies, including the names in `ruled_out`.
 - That a command is refused only for the reasons given above, and in that order.
 - The order of equally close matches, after SEARCH or RETRY, and which of a melody's equally close passages is shown.
 - That controls are the nearest overall, and that `no_controls` names the fewest examples.

@@ -112,7 +112,7 @@ pub fn run(edit desk: Desk, request: Request) -> Text {
       query = Query(earlier.query.mode, tolerance, earlier.query.phrase)
       opened = desk.open(() => retry_session(earlier, query))
       session = desk.session(opened)
-      "{replies.dropped(earlier.examples, session.examples)}"
+      "{replies.losses(session.losses_since(earlier))}"
         + "OK session={opened} version={session.version} matches={session.remaining()}"
         + " examples={session.examples.size} pins={session.pins.size}"
         + " pairs={session.controls?.melodies.size else 0}"

@@ -996,7 +996,8 @@ test "a pin is left behind if its control has the phrase at the new tolerance" {
     send_all("ann", ["SEARCH interval 1 {scale}", "SELECT 1 exact near", "VETO 1 famous"])
     send_all("ann", ["PIN 1 exact down", "PIN 1 near loose"])
     expect pairs_from("CONTROLS 1 20 2") == "exact=down near=loose"
-    expect send("ann", "RETRY 1 2") == "OK session=2 version=7 matches=3 examples=2 pins=1 pairs=0"
+    expect send("ann", "RETRY 1 2")
+      == "UNPINNED near loose\nOK session=2 version=7 matches=3 examples=2 pins=1 pairs=0"
     expect rejection("ann", "COMMIT 2 wide") == "controls_needed"
     expect pairs_from("CONTROLS 2 20 2") == "exact=down near=sigh"
     expect send("ann", "COMMIT 1 first") == "OK version=7 pairs=2"

@@ -1,7 +1,8 @@
 // The text of replies. Positions count from 1 here, as musicians count notes.
 import ./alignment { Step }
 import ./melody { Note }
-import ./search { Hit, Results }
+import ./search { Results }
+import ./session { Loss }
 import ./sets { Pairing, StimulusSet }
 
 pub fn notes(sequence: [Note]) -> Text { sequence.map(note => note_text(note)).join(" ") }
@@ -30,11 +31,13 @@ fn step_text(step: Step, melody: [Note]) -> Text {
   }
 }
 
-// Returns a line for each of the `earlier` examples that isn't among those `kept`.
-pub fn dropped(earlier: [Hit], kept: [Hit]) -> Text {
-  earlier
-    .filter(example => not kept.any(hit => hit.melody.name == example.melody.name))
-    .map(example => "DROPPED {example.melody.name}\n")
+// Returns a line for each example or pin that a retry left behind.
+pub fn losses(left_behind: [Loss]) -> Text {
+  left_behind
+    .map(loss => match loss {
+      :dropped(example) => "DROPPED {example}\n"
+      :unpinned(example, control) => "UNPINNED {example} {control}\n"
+    })
     .join("")
 }
 

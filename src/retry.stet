@@ -1,6 +1,9 @@
 // Carries a session's work over to another search of the same version.
 part of session
 
+// Something that stayed behind. A dropped example's pin goes without saying.
+pub type Loss = dropped(example: Name) | unpinned(example: Name, control: Name)
+
 // Returns a new session for `query`, with as much of this one's work as still keeps the rules.
 // `melodies` are those of this session's version.
 pub fn Session.retried(self, query: Query, melodies: [Frozen<Melody>]) -> Session {
@@ -27,6 +30,31 @@ pub fn Session.retried(self, query: Query, melodies: [Frozen<Melody>]) -> Sessio
   session.inherit_pins(self)
   session.inherit_controls(self)
   session
+}
+
+// Returns what this session lacks of `earlier`'s examples and pins, in the examples' order.
+pub fn Session.losses_since(self, earlier: Session) -> List<Loss> {
+  claim every example: Name {
+    result.has(:dropped(example))
+      == (has_name(earlier.examples, example) and not has_name(@examples, example))
+  }
+
+  claim every example: Name {
+    every control: Name {
+      result.has(:unpinned(example, control))
+        == (earlier.pins.get(example)?.melody.name == control
+          and has_name(@examples, example)
+          and not @pins.has(example))
+    }
+  }
+
+  kept = names_of(@examples)
+  earlier.examples.filter_map(hit => {
+    example = hit.melody.name
+    if not kept.has(example) { return Loss.dropped(example) }
+    pin = try earlier.pins.get(example)
+    if @pins.has(example) { none } else { Loss.unpinned(example, pin.melody.name) }
+  })
 }
 
 fn Session.inherit_exclusions(edit self, earlier: Session) {

@@ -94,7 +94,9 @@ def most_melodies():
             ann.expect("RETRY 2 0", f"OK session={session} {counts} pins=256 pairs=256")
         ann.expect("COMMIT 7 largest", "OK version=100000 pairs=256")
         # With one note altered, every melody has the phrase, and so does every pin.
-        ann.expect("RETRY 7 1", "OK session=8 version=100000 matches=100000 examples=256 pins=0 pairs=0")
+        everything = "version=100000 matches=100000 examples=256"
+        losses = ann.expect("RETRY 7 1", f"OK session=8 {everything} pins=0 pairs=0")
+        assert losses == ["UNPINNED {1} {2}".format(*line.split()) for line in pairs]
 
     with server("most") as (process, port):
         assert Client(port).expect("SET largest", "OK")[2:] == (
