@@ -28,9 +28,8 @@ def connect_with_sessions(port):
     return client
 
 
-def check_pauses(port, busy):
+def check_pauses(port, busy, silent):
     """Neither the shortage of memory nor a newcomer may end a connection that has paused."""
-    silent = [Client(port) for _ in range(8 - len(busy))]
     pager, *typists = busy
     melody = pager.ask("MELODY m0")
     pager.send("\n".join(["MELODY m0"] * 5000))
@@ -49,8 +48,24 @@ def check_pauses(port, busy):
         client.expect("CORPUS", "OK")
 
 
+def search_until_refused(clients):
+    """Leaves every session open, and returns the reply of the first search that fails."""
+    for client in clients:
+        for _ in range(8):
+            [reply] = client.ask(SEARCH)
+            if not reply.startswith("OK "):
+                return reply
+
+
 with server("data") as (process, port), ThreadPoolExecutor(LOADERS) as pool:
     list(pool.map(lambda i: load(port, loads[i::LOADERS]), range(LOADERS)))
 
 with server("data", STET_MEMORY="256M") as (process, port):
-    check_pauses(port, [connect_with_sessions(port) for _ in range(4)])
+    busy = [connect_with_sessions(port) for _ in range(4)]
+    others = [Client(port) for _ in range(4)]
+    check_pauses(port, busy, others)
+
+    unused = iter(others)
+    refusal = search_until_refused(unused)
+    assert refusal.startswith("ERR out_of_memory "), refusal
+    assert busy[0].ask("CLOSE 1") == ["OK"]
