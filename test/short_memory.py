@@ -57,6 +57,26 @@ def search_until_refused(clients):
                 return reply
 
 
+def check_script_that_runs_out(clients):
+    """A script that's read late gets all of its earlier replies whole, then the error, then a clean
+    close, although it had sent more requests."""
+    for client in clients:
+        melody = client.ask("MELODY m0")
+        script = ["MELODY m0"] * 1000 + [SEARCH] + ["RETRY 1 1"] * 7 + ["CORPUS @0"] * 10_000
+        client.send("\n".join(script))
+        time.sleep(5)
+
+        for _ in range(1000):
+            assert client.receive() == melody
+        for number in range(1, 9):
+            [reply] = client.receive()
+            if not reply.startswith(f"OK session={number} "):
+                assert reply.startswith("ERR out_of_memory "), reply
+                assert client.stream.read() == ""
+                return
+    assert False, "the memory never ran out"
+
+
 with server("data") as (process, port), ThreadPoolExecutor(LOADERS) as pool:
     list(pool.map(lambda i: load(port, loads[i::LOADERS]), range(LOADERS)))
 
@@ -68,4 +88,5 @@ with server("data", STET_MEMORY="256M") as (process, port):
     unused = iter(others)
     refusal = search_until_refused(unused)
     assert refusal.startswith("ERR out_of_memory "), refusal
+    check_script_that_runs_out(unused)
     assert busy[0].ask("CLOSE 1") == ["OK"]
