@@ -28,6 +28,7 @@ None.
 - A command in lower case isn't one. A line that isn't a command, or is over 256 KiB, gets an error and closes the connection. A blank line is ignored.
 - A paused client keeps its place, even if it has never sent anything. When the server is full, it's the newcomer who gets `ERR full`.
 - A line that's still unfinished after 2 hours of silence gets `ERR idle` alone.
+- A request that's stopped by a bug, or by the server stopping, may end its connection with no ERR.
 - Everyone who can reach the port is trusted, and may do everything. No client's share is limited, and a search runs on after its client has left.
 - Room under the quotas is never given back. Removed melodies and committed sets count for good.
 - An altered note is one that's changed, missing or extra. It counts once, even though a wrong pitch spoils two intervals.

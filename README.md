@@ -97,7 +97,7 @@ RETRY searches again without making you repeat your work. This goes on from abov
     OK version=10 pairs=2
 
 ## The protocol
-A request is one line of words. A reply's last line begins with `OK`, or is `ERR reason explanation` (src/rejection.stet lists them). A rejected request changes nothing, except perhaps after `maybe_saved`. LOAD and COMMIT are safe to repeat.
+A request is one line of words. A reply's last line begins with `OK`, or is `ERR reason explanation` (src/rejection.stet lists them). A rejected request changes nothing, except perhaps after `maybe_saved` or `out_of_memory`. LOAD and COMMIT are safe to repeat.
 
 **Every request needs its newline,** even a file's last. One without it may have been cut short, so it never runs. If you close your sending side there, or the server is stopped, it gets `ERR unfinished_line` after all the earlier replies, unless it's blank.
 
@@ -191,7 +191,14 @@ A committed set never changes, so it keeps the controls that it was given under 
 
 Room under these quotas is never given back, even by REMOVE. So a full corpus can't be corrected: a melody can be removed, but its correction can't be loaded.
 
-On a full corpus, a search with 2 altered notes takes under a second, and one with 8 takes 3 to 5 s, whatever the phrase. Showing all of its matches takes as long again. CONTROLS takes about a second at most, with or without copies or choices. RETRY takes at most about as long as SEARCH and CONTROLS together. SELECT or a choice takes up to 0.2 s on the longest melodies, and other clients wait for it. Work that isn't done 60 s after it starts, as when many clients search at once, gets `ERR busy`.
+**Memory.** Give a full corpus 512 MB, or at least 256 MB. Set the server's allowance with `STET_MEMORY`, as in `STET_MEMORY=512M tmp/main …`. Otherwise it's the container's limit, or all of the machine's memory.
+
+- A full corpus takes up to 130 MB by itself, and each session on it about 2 MB. Requests start to fail at about three quarters of the allowance, so 256 MB holds 30 to 40 such sessions. Requests that are sent ahead count too, and so do committed sets: 10,000 of the largest take 1.7 GB.
+- Memory limits the connections, to one for each 32 MB: 8 with 256 MB, and 16 with 512 MB. The next gets `ERR full`.
+- A request that runs out of memory gets `ERR out_of_memory`, which ends its connection and that connection's sessions. As after `maybe_saved`, a change may or may not have been saved.
+- With an allowance that the data alone fills, the server may start but never answer. Its log says so.
+
+**Time.** On a full corpus, a search with 2 altered notes takes under a second, and one with 8 takes 3 to 5 s, whatever the phrase. Showing all of its matches takes as long again. CONTROLS takes about a second at most, with or without copies or choices. RETRY takes at most about as long as SEARCH and CONTROLS together. SELECT or a choice takes up to 0.2 s on the longest melodies, and other clients wait for it. Work that isn't done 60 s after it starts, as when many clients search at once, gets `ERR busy`.
 
 ## How sure it is
 ### Proved, for every input

@@ -31,6 +31,7 @@ pub table Rejection | explanation: Str {
   line_too_long     | "a line has at most 256 KiB"
   unfinished_line   | "the last line had no newline, so it wasn't run"
   idle              | "the connection was silent for 2 hours"
+  out_of_memory     | "the server ran out of memory, and a change may or may not have been saved"
   not_saved         | "the change couldn't be saved, so send it again later"
   maybe_saved       | "the change may not have been saved, so send it again later"
 }

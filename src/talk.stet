@@ -86,6 +86,7 @@ pub fn send_goodbye(socket: net.Conn, reason: listener.EndReason) {
     :full => _ = Net.write(socket, "{error_line(:full)}\n")
     :too_long => hang_up(socket, :line_too_long)
     :idle => hang_up(socket, :idle)
+    :stopped(:memory) => hang_up(socket, :out_of_memory)
     :draining | :stopped(_) | :closed | :aborted => {}
   }
 }
