@@ -56,5 +56,6 @@ None.
 - RETRY isn't refused for want of controls. It opens the session without them.
 - RETRY discards controls that CONTROLS wouldn't give again, even if the new ones would be only as near. It never replaces them unseen.
 - A session stays open after COMMIT. Committing to a name that's taken succeeds only with the very same set, which includes its choices.
-- Sets that were committed under the stricter rule for contours, or with copies as controls, stay as they are. Making such a set again from its version may give another, which can't be committed under the same name.
+- Older sets stay as they are, and are the exception to rule 13. One from the stricter rule for contours may come back with other controls. So may any from before copies were recognized, if its version has copies, even with no tune twice. The result can't be committed under the same name. Pinning the old controls gives the same pairs under a new name, if they keep today's rules.
+- Copies are exact, in rules 5 and 11 too. VETO and AVOID miss a transcription whose durations were rounded differently, so it needs its own veto.
 - A session that hasn't been committed is lost when its connection ends or the server stops.

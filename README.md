@@ -83,7 +83,7 @@ Listeners who come back mustn't hear the pilot's tunes again. This goes on from 
     PAIR march horn distance=0 lengths=5,5 ranges=12,14
     OK version=10 pairs=2
 
-To make a set again, send its SEARCH line, SELECT its examples, make its choices in any order, and send CONTROLS with its likeness.
+To make a set again, send its SEARCH line, SELECT its examples, make its choices in any order, and send CONTROLS with its likeness. An older set may come back with other controls (see "Checking an older set").
 
 ## Trying another tolerance
 RETRY searches again without making you repeat your work. This goes on from above. `minor` has an altered note, so the pilot loses it at tolerance 0. The main study loses nothing, and can be committed at once.
@@ -145,12 +145,12 @@ Two melodies are copies when one is the other transposed, or with all its durati
 
 A tune and its copies count as one candidate for a control, under the name that was loaded first of those in the session's version, unless another is pinned. They're still loaded, matched and selected separately, so examples may be copies. Two sets may share a control.
 
-**Melodies that differ in any other way, even by one note, aren't copies.** So two variants of a tune, or two transcriptions whose durations were rounded differently, can both be controls in one set.
+**Melodies that differ in any other way, even by one note, aren't copies.** So two variants of a tune, or two transcriptions whose durations were rounded differently, can both be controls in one set. For the same reason, **VETO and AVOID miss a transcription whose durations were rounded differently,** so it needs its own veto. Vetoing `67:160 65:160 64:160 62:480 60:480` doesn't rule out `67:33 65:33 64:33 62:100 60:100`.
 
 ### Choices
 Vetoes, avoided sets and pins belong to one session, and each command replies with how many of its kind the session has. Changing a choice discards the controls, and repeating one changes nothing. Sets with different choices are different sets, even with the same pairs.
 
-**A tune that's ruled out,** with all its copies, can be neither an example nor a control, until no veto or avoided set covers it. NEXT still shows it. AVOID means the tunes as they were in that set's version, earlier or later than the session's. That set's own choices don't carry over, so a third study has to avoid both the pilot and the main study.
+**A tune that's ruled out,** with all its exact copies, can be neither an example nor a control, until no veto or avoided set covers it. NEXT still shows it. AVOID means the tunes as they were in that set's version, earlier or later than the session's. That set's own choices don't carry over, so a third study has to avoid both the pilot and the main study.
 
 **A pinned control** goes by the name that you gave, and its tune goes to no other example. The unpinned examples get the nearest overall of the remaining tunes. A pin that's outside the likeness leaves its example without a control, and `ERR no_controls` names every such example, and the fewest of the unpinned.
 
@@ -179,6 +179,7 @@ A committed set never changes, so it keeps the controls that it was given under 
 
 - **A set from a contour search with a tolerance above 0,** committed before 2027-01-08, may have controls that contain the phrase. To check, send `SET name`, and then the SEARCH line that it shows. SELECT each control by itself. Each should get `ERR not_a_match`, and one that gets `OK` has the phrase.
 - **A set from before copies were recognized** may have one tune as two controls. Copies have the same length and range, so compare such controls with `MELODY name @version`.
+- **Any set of that time may come back from SET with other controls if its version has copies,** even if it has no tune twice. An earlier copy may take a control's place, or another tune altogether. Pinning each of its controls gives the same pairs, if they keep today's rules. That's a different set, so commit it under a new name.
 
 ### Limits
 | | At most |
@@ -254,7 +255,7 @@ Room under these quotas is never given back, even by REMOVE. So a full corpus ca
 - The order of equally close matches, after SEARCH or RETRY, and which of a melody's equally close passages is shown.
 - That controls are the nearest overall, and that `no_controls` names the fewest examples.
 - That an unpinned control goes by the name that was loaded first.
-- That what SET shows makes the very same set again.
+- That what SET shows makes the very same set again, if it was committed under today's rules.
 - That confirmed writes are saved, and survive crashes and races, and that data from before choices opens.
 - The running count of notes for the quota.
 - That late work gets `ERR busy`. slow/busy.py tries that on the built server.

@@ -102,6 +102,37 @@ test "a saved set with two copies as its controls is shown as it was" {
   }
 }
 
+test "an older set may come back with an earlier copy, and pins give its pairs under a new name" {
+  var desk = Desk()
+  with saved_state.Store = database.open_in("data") {
+    for line in [
+      "LOAD e1 60:1 62:1 64:1",
+      "LOAD e2 60:1 62:1 64:1 64:1",
+      "LOAD z 64:2 62:2 60:4",
+      "LOAD a 69:3 67:3 65:6",
+      "LOAD four 64:1 62:1 60:1 60:1",
+      "SEARCH interval 0 60:1 62:1 64:1",
+      "SELECT 1 e1 e2",
+    ] {
+      expect ask(edit desk, line).starts_with("OK")
+    }
+
+    var set = StimulusSet { ..set_with_copies(), version: 5 }
+    profile = Profile { length: 4, range: 4 }
+    set.pairs[1].example.profile = profile
+    set.pairs[1].control = Member { name: "four", profile }
+    state.change(draft => draft.sets.commit("old", set))
+
+    expect ask(edit desk, "CONTROLS 1 0 0").starts_with("PAIR e1 z ")
+    expect ask(edit desk, "COMMIT 1 old") == "ERR name_taken"
+
+    for pin in ["e1 a", "e2 four"] { expect ask(edit desk, "PIN 1 {pin}").starts_with("OK") }
+    expect ask(edit desk, "CONTROLS 1 0 0") == "{replies.pairs(set.pairs)}OK pairs=2"
+    expect ask(edit desk, "COMMIT 1 old") == "ERR name_taken"
+    expect ask(edit desk, "COMMIT 1 new") == "OK version=5 pairs=2"
+  }
+}
+
 // ## A study, against plain lists
 
 type Title = a | b | c | d | e | f | g | h

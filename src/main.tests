@@ -676,6 +676,22 @@ test "a veto rules out a tune and its copies, until no veto covers it" {
   })
 }
 
+test "a transcription whose durations were rounded differently needs its own veto" {
+  with_server(() => {
+    send_all("ann", [
+      "LOAD exact {scale}",
+      "LOAD fine 67:160 65:160 64:160 62:480 60:480",
+      "LOAD coarse 67:33 65:33 64:33 62:100 60:100",
+      "SEARCH interval 0 {scale}",
+      "SELECT 1 exact",
+      "VETO 1 fine",
+    ])
+    expect pairs_from("CONTROLS 1 0 0") == "exact=coarse"
+    send_all("ann", ["VETO 1 coarse"])
+    expect names_refused("CONTROLS 1 0 0") == "no_controls: exact"
+  })
+}
+
 test "a vetoed match is still shown, but can't be selected" {
   with_server(() => {
     start_pilot()
