@@ -1,7 +1,7 @@
 # Notes
 
 ## Open questions
-None.
+1. **Is a client whose machine sleeps, or loses its network, only pausing?** For now it isn't: once its system has ignored the server's probes for about 3 minutes, the connection and its sessions end. Waiting 2 hours would keep them, but a machine that's gone for good would hold its place that long, and a small server has only 8 or 16.
 
 ## Rules that always hold
 1. Transposing my phrase, or scaling all its durations alike, never changes my matches.

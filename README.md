@@ -126,7 +126,9 @@ A note is `PITCH:TICKS`, a MIDI pitch from 0 to 127 and a whole duration from 1 
 ### Pauses
 You may pause for up to 2 hours between requests, within a line, or with replies unread, and nobody else waits for you. The replies are kept for you even after you've closed your sending side, or an error has ended the connection. After 2 hours of silence the connection ends, and its last line is `ERR idle`, unless unread replies leave no room for it.
 
-The server can only see that you're reading when your system takes more from it, which can be hundreds of KB at a time. So paging slowly through replies may count as silence.
+The server can only see that you're reading when your system takes more from it, which can be hundreds of KB at a time. So paging slowly through replies may count as silence. A machine that stops answering altogether, as one that's asleep does, loses its connection after about 3 minutes.
+
+A script that sends more than the limit below without reading is left waiting, since that looks like a pause.
 
 ### Distance
 An alignment goes through the phrase and a passage note by note, counting from 1:
@@ -203,6 +205,9 @@ Room under these quotas is never given back, even by REMOVE. So a full corpus ca
 
 ## How sure it is
 ### Proved, for every input
+**Requests**
+- No line runs until its newline has been read.
+
 **Searching**
 - Transposing a phrase, or scaling all its durations alike, never changes its matches.
 - The size of a leap, in the phrase or in the melody, never decides a match by contour.
@@ -239,7 +244,7 @@ Room under these quotas is never given back, even by REMOVE. So a full corpus ca
 - The set that COMMIT hands to the store is the session's own, with its query, its version and just its choices.
 
 ### Where the proofs stop
-- **Requests and replies.** The proofs begin once a line has been parsed, and end before the reply is written. They say nothing of what MELODY, CORPUS, SET and SETS show.
+- **Requests and replies.** But for that newline, the proofs begin once a line has been parsed, and end before the reply is written. They say nothing of what MELODY, CORPUS, SET and SETS show.
 - **Refusals.** Most rules say what a request does if it succeeds. It isn't proved that a valid request succeeds: it could be refused, panic, or run out of time or memory.
 - **Keeping or discarding controls.** Those rules are proved of the session's own steps. That each command leaves the controls as its step did is only tested.
 - **Saving.** A LOAD, REMOVE or COMMIT that succeeds is proved to have made its change, but not that the store kept it. The store's tables are taken on trust.
@@ -258,6 +263,8 @@ Room under these quotas is never given back, even by REMOVE. So a full corpus ca
 - That what SET shows makes the very same set again, if it was committed under today's rules.
 - That confirmed writes are saved, and survive crashes and races, and that data from before choices opens.
 - The running count of notes for the quota.
+- That an unfinished line gets its error, that pauses lose nothing, and that silence gets `ERR idle`. The 2 hours are simulated, and slow/pauses.py pauses for 400 s on the built server.
+- That running out of memory gets `ERR out_of_memory`, and the figures for memory. test/short_memory.py tries 256 MB.
 - That late work gets `ERR busy`. slow/busy.py tries that on the built server.
 
 Distances are also compared with a plain edit distance, and whole studies with plain lists. The scripts in test/ run the largest sizes.
