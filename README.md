@@ -126,7 +126,7 @@ A note is `PITCH:TICKS`, a MIDI pitch from 0 to 127 and a whole duration from 1 
 ### Pauses
 You may pause for up to 2 hours between requests, within a line, or with replies unread, and nobody else waits for you. The replies are kept for you even after you've closed your sending side, or an error has ended the connection. After 2 hours of silence the connection ends, and its last line is `ERR idle`, unless unread replies leave no room for it.
 
-The server can only see that you're reading when your system takes more from it, which can be hundreds of KB at a time. So paging slowly through replies may count as silence. A machine that stops answering altogether, as one that's asleep does, loses its connection after about 3 minutes.
+Silence counts from your last input or the server's last write, whichever is later. The network holds hundreds of KB of replies, so paging slowly through those is silence too. A machine that stops answering altogether, as one that's asleep does, loses its connection after about 3 minutes.
 
 A script that sends more than the limit below without reading is left waiting, since that looks like a pause.
 
@@ -206,7 +206,7 @@ Room under these quotas is never given back, even by REMOVE. So a full corpus ca
 ## How sure it is
 ### Proved, for every input
 **Requests**
-- No line runs until its newline has been read.
+- Only a line that ends in a newline is ever parsed. That it's just what the client sent is only tested.
 
 **Searching**
 - Transposing a phrase, or scaling all its durations alike, never changes its matches.
@@ -264,7 +264,7 @@ Room under these quotas is never given back, even by REMOVE. So a full corpus ca
 - That confirmed writes are saved, and survive crashes and races, and that data from before choices opens.
 - The running count of notes for the quota.
 - That an unfinished line gets its error, that pauses lose nothing, and that silence gets `ERR idle`. The 2 hours are simulated, and slow/pauses.py pauses for 400 s on the built server.
-- That running out of memory gets `ERR out_of_memory`, and the figures for memory. test/short_memory.py tries 256 MB.
+- That running out of memory gets `ERR out_of_memory`. test/short_memory.py tries 256 MB, and the other figures for memory were measured by hand.
 - That late work gets `ERR busy`. slow/busy.py tries that on the built server.
 
 Distances are also compared with a plain edit distance, and whole studies with plain lists. The scripts in test/ run the largest sizes.
