@@ -2,24 +2,11 @@
 import net
 import tasks
 import server/scenarios { power_loss, send_sigterm, set_disk_fault, start, wait, write_bytes }
+import ./scenes/client {
+  matches_from, pairs_from, rejection, send, send_all, server_port, with_server,
+}
 
 with scenarios
-
-fn with_server(scenario: fn()) {
-  scenarios.run(main, settings: ["--listen", "127.0.0.1:8090"], scenario)
-}
-
-// Sends a request on the named connection, which stays open. Returns the reply, which is empty if
-// there wasn't one.
-fn send(connection: Str, request: Str) -> Text {
-  write_bytes(connection, "{request}\n", 10s).bytes().utf8_lossy().trim_end()
-}
-
-// Sends a request that should be rejected, and returns the reason's name.
-fn rejection(connection: Str, request: Str) -> Text {
-  reply = send(connection, request)
-  if reply.words().list() is ["ERR", reason, ..] { reason } else { "not rejected: {reply}" }
-}
 
 // ## The connection
 
@@ -74,7 +61,7 @@ test "a reply doesn't wait for a slow request that was sent after its own" {
 // ## Unfinished lines
 
 // Unlike a named connection, this one can leave its replies unread, or close just its sending side.
-fn connect() -> net.Conn { net.connect("127.0.0.1", 8090) }
+fn connect() -> net.Conn { net.connect("127.0.0.1", server_port) }
 
 // Returns all that arrives until the server closes the connection. A reset fails the test.
 fn read_to_end(socket: net.Conn) -> Text {
@@ -340,21 +327,19 @@ test "whatever fails, a confirmed load or removal is kept, and so are the versio
 const search_jacques = "SEARCH interval 1 60:2 62:2 64:2 60:2"
 
 // Loads versions 1 to 5. The first two melodies have the start of Frère Jacques.
-fn load_tunes() {
-  for tune in [
-    "minor 57:1 59:1 60:1 57:1 57:2",
-    "jacques 55:4 67:1 69:1 71:1 67:1",
-    "drone 48:2 48:2 48:2 48:2 51:2",
-    "bugle 60:1 72:1 67:2 79:1 72:3",
-    "signal 70:1 70:1",
-  ] {
-    expect send("loader", "LOAD {tune}").starts_with("OK")
-  }
+fn load_tunes(connection: Str) {
+  send_all(connection, [
+    "LOAD minor 57:1 59:1 60:1 57:1 57:2",
+    "LOAD jacques 55:4 67:1 69:1 71:1 67:1",
+    "LOAD drone 48:2 48:2 48:2 48:2 51:2",
+    "LOAD bugle 60:1 72:1 67:2 79:1 72:3",
+    "LOAD signal 70:1 70:1",
+  ])
 }
 
 test "a cursor pages through the matches, closest first" {
   with_server(() => {
-    load_tunes()
+    load_tunes("loader")
     expect send("ann", search_jacques) == "OK session=1 version=5 matches=2"
     expect send("ann", "NEXT 1 1")
       == "MATCH jacques distance=0 passage=2-5 1=67:1 2=69:1 3=71:1 4=67:1\nOK remaining=1"
@@ -366,7 +351,7 @@ test "a cursor pages through the matches, closest first" {
 
 test "a session keeps to its version, which can be searched again" {
   with_server(() => {
-    load_tunes()
+    load_tunes("loader")
     expect send("ann", search_jacques) == "OK session=1 version=5 matches=2"
     expect send("bo", "REMOVE minor") == "OK version=6"
     expect send("bo", "LOAD late 1:1 3:1 5:1 1:1") == "OK version=7"
@@ -408,7 +393,7 @@ test "a search during a load sees just the melodies of the version that it repor
 
 test "only matches can be selected, and a rejected selection changes nothing" {
   with_server(() => {
-    load_tunes()
+    load_tunes("loader")
     _ = send("ann", search_jacques)
     expect rejection("ann", "SELECT 1 minor drone") == "not_a_match"
     expect rejection("ann", "SELECT 1 nobody") == "not_a_match"
@@ -422,12 +407,12 @@ test "only matches can be selected, and a rejected selection changes nothing" {
 
 test "each example gets a control, or the reply names those that can't" {
   with_server(() => {
-    load_tunes()
+    load_tunes("loader")
     _ = send("ann", search_jacques)
     expect rejection("ann", "CONTROLS 1 0 0") == "no_examples"
     _ = send("ann", "SELECT 1 jacques minor")
 
-    expect rejection("ann", "CONTROLS 1 0 2") == "no_controls"
+    expect rejection("ann", "CONTROLS 1 0 2") == "no_controls: jacques"
     expect send("ann", "CONTROLS 1 0 2").ends_with("without a control: jacques")
     expect send("ann", "CONTROLS 1 0 3") == """
       PAIR jacques bugle distance=0 lengths=5,5 ranges=16,19
@@ -443,7 +428,7 @@ test "a match that wasn't selected, or a melody loaded since, is never a control
     _ = send("ann", search_jacques)
     expect send("bo", "LOAD late 60:1 60:1 60:1 64:1") == "OK version=3"
     _ = send("ann", "SELECT 1 a")
-    expect rejection("ann", "CONTROLS 1 100 127") == "no_controls"
+    expect rejection("ann", "CONTROLS 1 100 127") == "no_controls: a"
   })
 }
 
@@ -453,7 +438,7 @@ test "a melody that's one changed note from having a contour isn't its control" 
     _ = send("ann", "LOAD slip 60:1 60:1 57:1 55:1 55:1")
     _ = send("ann", "SEARCH contour 1 60:1 60:1 67:1 65:1 65:1")
     expect send("ann", "SELECT 1 exact") == "OK examples=1"
-    expect rejection("ann", "CONTROLS 1 0 5") == "no_controls"
+    expect rejection("ann", "CONTROLS 1 0 5") == "no_controls: exact"
     expect send("ann", "NEXT 1 9") == """
       MATCH exact distance=0 passage=1-5 1=60:1 2=60:1 3=62:1 4=55:1 5=55:1
       MATCH slip distance=1 passage=1-5 1=60:1 2=60:1 3~57:1 4=55:1 5=55:1
@@ -466,14 +451,9 @@ test "a melody that's one changed note from having a contour isn't its control" 
 
 const search_rise = "SEARCH interval 0 60:1 62:1 64:1"
 
-// Sends requests that should all succeed.
-fn send_all(connection: Str, requests: [Str]) {
-  for request in requests { expect send(connection, request).starts_with("OK") }
-}
-
-// Ann's session 1 has both matches as its examples. `a` is only `z`, higher and slower.
-fn select_with_copies() {
-  send_all("ann", [
+// Session 1 has both matches as its examples. `a` is only `z`, higher and slower.
+fn select_with_copies(connection: Str) {
+  send_all(connection, [
     "LOAD e1 60:1 62:1 64:1",
     "LOAD e2 65:2 67:2 69:1",
     "LOAD z 64:2 62:2 60:4",
@@ -483,23 +463,10 @@ fn select_with_copies() {
   ])
 }
 
-// Returns the names of the controls that Ann is given, in alphabetical order.
-fn controls_from(request: Str) -> Text {
-  reply = send("ann", request)
-  var names = List<Text>()
-  for line in reply.lines() {
-    if line.words().list() is ["PAIR", _, control, ..] { names.push(control) }
-  }
-
-  expect reply.ends_with("OK pairs={names.size}")
-  names.sorted().join(" ")
-}
-
 test "a tune that's loaded twice is one control, under the name that came first" {
   with_server(() => {
-    select_with_copies()
-    expect rejection("ann", "CONTROLS 1 0 0") == "no_controls"
-    expect send("ann", "CONTROLS 1 0 0").cut(':').1 is some(" e1" | " e2")
+    select_with_copies("ann")
+    expect rejection("ann", "CONTROLS 1 0 0") == "no_controls: e1"
     expect rejection("ann", "COMMIT 1 first") == "controls_needed"
     send_all("ann", ["DROP 1 e2"])
     expect send("ann", "CONTROLS 1 0 0")
@@ -507,22 +474,22 @@ test "a tune that's loaded twice is one control, under the name that came first"
 
     // A tune that's further away is taken instead of the copy.
     send_all("ann", ["LOAD wide 65:1 62:1 60:1", search_rise, "SELECT 2 e1 e2"])
-    expect controls_from("CONTROLS 2 0 1") == "wide z"
+    expect pairs_from("ann", "CONTROLS 2 0 1") == "e1=z e2=wide"
 
     // The same pitches in another rhythm are another tune.
     send_all("ann", ["LOAD held 64:2 62:2 60:5", search_rise, "SELECT 3 e1 e2"])
-    expect controls_from("CONTROLS 3 0 0") == "held z"
+    expect pairs_from("ann", "CONTROLS 3 0 0") == "e1=held e2=z"
 
     // The name is that of the first copy in the session's version.
     send_all("ann", ["REMOVE z", search_rise, "SELECT 4 e1 e2"])
-    expect controls_from("CONTROLS 4 0 0") == "a held"
-    expect controls_from("CONTROLS 3 0 0") == "held z"
+    expect pairs_from("ann", "CONTROLS 4 0 0") == "e1=held e2=a"
+    expect pairs_from("ann", "CONTROLS 3 0 0") == "e1=held e2=z"
 
     // Examples may be copies, and two sets may share a control.
     send_all("ann", ["LOAD e3 72:5 74:5 76:5"])
     expect send("ann", search_rise) == "OK session=5 version=8 matches=3"
     expect send("ann", "SELECT 5 e1 e3") == "OK examples=2"
-    expect controls_from("CONTROLS 5 0 0") == "a held"
+    expect pairs_from("ann", "CONTROLS 5 0 0") == "e1=held e3=a"
     expect send("ann", "COMMIT 4 one") == "OK version=7 pairs=2"
     expect send("ann", "COMMIT 5 two") == "OK version=8 pairs=2"
 
@@ -534,7 +501,7 @@ test "a tune that's loaded twice is one control, under the name that came first"
       search_rise,
       "SELECT 6 e1 e2 e3 e4",
     ])
-    expect controls_from("CONTROLS 6 0 0") == "a held n1 n2"
+    expect pairs_from("ann", "CONTROLS 6 0 0") == "e1=n2 e2=a e3=n1 e4=held"
   })
 }
 
@@ -550,16 +517,13 @@ const jacques_set = """
 
 // Takes a new connection as far as being able to commit session 1.
 fn assemble(connection: Str, search: Str, examples: Str) {
-  for request in [search, "SELECT 1 {examples}"] {
-    expect send(connection, request).starts_with("OK")
-  }
-
-  expect send(connection, "CONTROLS 1 0 3").starts_with("PAIR")
+  send_all(connection, [search, "SELECT 1 {examples}"])
+  expect pairs_from(connection, "CONTROLS 1 0 3") != ""
 }
 
 test "a set records the version that produced it, and can be made again from it" {
   with_server(() => {
-    load_tunes()
+    load_tunes("loader")
     assemble("ann", search_jacques, "jacques minor")
     expect send("bo", "REMOVE drone") == "OK version=6"
     expect send("bo", "LOAD drone 60:1 62:1 64:1 60:1 60:1") == "OK version=7"
@@ -578,7 +542,7 @@ test "a set records the version that produced it, and can be made again from it"
 
 test "a set needs current controls, and can't replace another" {
   with_server(() => {
-    load_tunes()
+    load_tunes("loader")
     assemble("ann", search_jacques, "jacques minor")
     expect send("ann", "COMMIT 1 study") == "OK version=5 pairs=2"
     _ = send("ann", "DROP 1 minor")
@@ -593,7 +557,7 @@ test "a set needs current controls, and can't replace another" {
 
 test "when two clients commit under one name at once, only one succeeds" {
   with_server(() => {
-    load_tunes()
+    load_tunes("loader")
     examples = ["jacques", "minor"]
     for name in examples { assemble(name, search_jacques, name) }
 
@@ -607,7 +571,7 @@ test "when two clients commit under one name at once, only one succeeds" {
 // This runs many times, with a crash, a power loss or a bad disk at each write and sync in turn.
 test "whatever fails, a set is saved whole or not at all, and a confirmed one is kept" {
   with_server(() => {
-    load_tunes()
+    load_tunes("loader")
     assemble("ann", search_jacques, "jacques minor")
     reply = simulate(() => send("ann", "COMMIT 1 study"))
 
@@ -620,9 +584,9 @@ test "whatever fails, a set is saved whole or not at all, and a confirmed one is
 
 // ## Choices
 
-// Ann's session 1 has the examples e1 and e2. `e1b` is a copy of `e1`, and `a` is a copy of `z`.
-fn start_pilot() {
-  send_all("ann", [
+// Session 1 has the examples e1 and e2. `e1b` is a copy of `e1`, and `a` is a copy of `z`.
+fn start_pilot(connection: Str) {
+  send_all(connection, [
     "LOAD e1 60:1 62:1 64:1",
     "LOAD e2 60:1 62:1 64:1 64:1",
     "LOAD e1b 65:2 67:2 69:2",
@@ -637,42 +601,22 @@ fn start_pilot() {
   ])
 }
 
-// Returns the pairs that Ann is given, as in "e1=z e2=four".
-fn pairs_from(request: Str) -> Text {
-  reply = send("ann", request)
-  var pairs = List<Text>()
-  for line in reply.lines() {
-    if line.words().list() is ["PAIR", example, control, ..] { pairs.push("{example}={control}") }
-  }
-
-  expect reply.ends_with("OK pairs={pairs.size}")
-  pairs.join(" ")
-}
-
-// Returns a rejection without its explanation, as in "ruled_out: e1 e2".
-fn names_refused(request: Str) -> Text {
-  reply = send("ann", request)
-  (explained, some(names)) = reply.cut(':') else return "no names: {reply}"
-  ["ERR", reason, ..] = explained.words().list() else return "not rejected: {reply}"
-  "{reason}:{names}"
-}
-
 test "a veto rules out a tune and its copies, until no veto covers it" {
   with_server(() => {
-    start_pilot()
-    expect pairs_from("CONTROLS 1 0 3") == "e1=z e2=four"
+    start_pilot("ann")
+    expect pairs_from("ann", "CONTROLS 1 0 3") == "e1=z e2=four"
     expect send("ann", "VETO 1 a") == "OK vetoes=1"
     expect rejection("ann", "COMMIT 1 pilot") == "controls_needed"
-    expect pairs_from("CONTROLS 1 0 3") == "e1=wide e2=four"
+    expect pairs_from("ann", "CONTROLS 1 0 3") == "e1=wide e2=four"
     expect rejection("ann", "VETO 1 wider nobody") == "no_melody"
     expect rejection("ann", "VETO 1 wider e1b") == "in_use"
 
     expect send("ann", "VETO 1 z a z") == "OK vetoes=2"
     expect send("ann", "UNVETO 1 a") == "OK vetoes=1"
-    expect pairs_from("CONTROLS 1 0 3") == "e1=wide e2=four"
+    expect pairs_from("ann", "CONTROLS 1 0 3") == "e1=wide e2=four"
     expect rejection("ann", "UNVETO 1 a") == "not_chosen"
     expect send("ann", "UNVETO 1 z") == "OK vetoes=0"
-    expect pairs_from("CONTROLS 1 0 3") == "e1=z e2=four"
+    expect pairs_from("ann", "CONTROLS 1 0 3") == "e1=z e2=four"
   })
 }
 
@@ -686,67 +630,67 @@ test "a transcription whose durations were rounded differently needs its own vet
       "SELECT 1 exact",
       "VETO 1 fine",
     ])
-    expect pairs_from("CONTROLS 1 0 0") == "exact=coarse"
+    expect pairs_from("ann", "CONTROLS 1 0 0") == "exact=coarse"
     send_all("ann", ["VETO 1 coarse"])
-    expect names_refused("CONTROLS 1 0 0") == "no_controls: exact"
+    expect rejection("ann", "CONTROLS 1 0 0") == "no_controls: exact"
   })
 }
 
 test "a vetoed match is still shown, but can't be selected" {
   with_server(() => {
-    start_pilot()
+    start_pilot("ann")
     send_all("ann", [search_rise, "VETO 2 e1 e2"])
     expect send("ann", "NEXT 2 9") == send("ann", "NEXT 1 9")
     expect rejection("ann", "SELECT 2 e1 z") == "not_a_match"
-    expect names_refused("SELECT 2 e1b e3 e2 e1b e1") == "ruled_out: e1b e2 e1"
+    expect rejection("ann", "SELECT 2 e1b e3 e2 e1b e1") == "ruled_out: e1b e2 e1"
     expect rejection("ann", "DROP 2 e3") == "not_selected"
   })
 }
 
 test "a set shows its vetoes in ASCII order, and has to be committed again with the same ones" {
   with_server(() => {
-    start_pilot()
+    start_pilot("ann")
     send_all("ann", ["LOAD Z 60:1", search_rise, "SELECT 2 e1", "VETO 2 wider", "VETO 2 Z four"])
-    expect pairs_from("CONTROLS 2 0 3") == "e1=z"
+    expect pairs_from("ann", "CONTROLS 2 0 3") == "e1=z"
     expect send("ann", "COMMIT 2 pilot") == "OK version=10 pairs=1"
     expect send("ann", "SET pilot").contains("LIKENESS 0 3\nVETO Z\nVETO four\nVETO wider\nPAIR ")
 
     send_all("ann", ["UNVETO 2 wider"])
-    expect pairs_from("CONTROLS 2 0 3") == "e1=z"
+    expect pairs_from("ann", "CONTROLS 2 0 3") == "e1=z"
     expect rejection("ann", "COMMIT 2 pilot") == "name_taken"
   })
 }
 
 test "a pin fixes an example's control, under the name that was given" {
   with_server(() => {
-    start_pilot()
+    start_pilot("ann")
     expect rejection("ann", "PIN 1 e3 z") == "not_selected"
     expect rejection("ann", "PIN 1 e1 e3") == "has_phrase"
     expect send("ann", "PIN 1 e2 z") == "OK pins=1"
     expect send("ann", "PIN 1 e2 a") == "OK pins=1"
     expect rejection("ann", "PIN 1 e1 z") == "in_use"
     expect rejection("ann", "VETO 1 z") == "in_use"
-    expect names_refused("CONTROLS 1 0 3") == "no_controls: e2"
-    expect pairs_from("CONTROLS 1 25 3") == "e1=wide e2=a"
+    expect rejection("ann", "CONTROLS 1 0 3") == "no_controls: e2"
+    expect pairs_from("ann", "CONTROLS 1 25 3") == "e1=wide e2=a"
   })
 }
 
 test "a pin is refused for the first reason that applies" {
   with_server(() => {
-    start_pilot()
+    start_pilot("ann")
     send_all("ann", ["LOAD late 60:1 60:1 60:1", "VETO 1 e3 z"])
     expect rejection("ann", "PIN 1 e3 nobody") == "not_selected"
     expect rejection("ann", "PIN 1 e1 late") == "no_melody"
     expect rejection("ann", "PIN 1 e1 e3") == "has_phrase"
-    expect names_refused("PIN 1 e1 a") == "ruled_out: a"
+    expect rejection("ann", "PIN 1 e1 a") == "ruled_out: a"
   })
 }
 
 test "a pin that's outside the likeness still keeps its tune from the other examples" {
   with_server(() => {
-    start_pilot()
+    start_pilot("ann")
     send_all("ann", ["PIN 1 e2 a"])
-    expect names_refused("CONTROLS 1 0 0") == "no_controls: e1 e2"
+    expect rejection("ann", "CONTROLS 1 0 0") == "no_controls: e1 e2"
   })
 }
 
@@ -761,21 +705,21 @@ const pilot_set = """
   OK version=9 pairs=2
   """
 
-fn commit_pilot() {
-  start_pilot()
-  expect send("ann", "PIN 1 e2 a") == "OK pins=1"
-  expect send("ann", "VETO 1 wider four") == "OK vetoes=2"
-  expect pairs_from("CONTROLS 1 25 3") == "e1=wide e2=a"
+fn commit_pilot(connection: Str) {
+  start_pilot(connection)
+  expect send(connection, "PIN 1 e2 a") == "OK pins=1"
+  expect send(connection, "VETO 1 wider four") == "OK vetoes=2"
+  expect pairs_from(connection, "CONTROLS 1 25 3") == "e1=wide e2=a"
 
   // Repeating a choice keeps the controls.
-  expect send("ann", "PIN 1 e2 a") == "OK pins=1"
-  expect send("ann", "VETO 1 four") == "OK vetoes=2"
-  expect send("ann", "COMMIT 1 pilot") == "OK version=9 pairs=2"
+  expect send(connection, "PIN 1 e2 a") == "OK pins=1"
+  expect send(connection, "VETO 1 four") == "OK vetoes=2"
+  expect send(connection, "COMMIT 1 pilot") == "OK version=9 pairs=2"
 }
 
 test "a set shows its pins, and dropping an example drops its pin" {
   with_server(() => {
-    commit_pilot()
+    commit_pilot("ann")
     expect send("ann", "SET pilot") == pilot_set
     expect rejection("ann", "AVOID 1 pilot") == "in_use"
     expect send("ann", "DROP 1 e2") == "OK examples=1"
@@ -785,10 +729,10 @@ test "a set shows its pins, and dropping an example drops its pin" {
 
 test "pinning the control that an example had anyway makes a different set" {
   with_server(() => {
-    commit_pilot()
+    commit_pilot("ann")
     expect send("ann", "PIN 1 e1 wide") == "OK pins=2"
     expect rejection("ann", "COMMIT 1 pilot") == "controls_needed"
-    expect pairs_from("CONTROLS 1 25 3") == "e1=wide e2=a"
+    expect pairs_from("ann", "CONTROLS 1 25 3") == "e1=wide e2=a"
     expect rejection("ann", "COMMIT 1 pilot") == "name_taken"
     send_all("ann", ["COMMIT 1 both"])
     expect send("ann", "SET both").contains("\nPIN e1 wide\nPIN e2 a\nPAIR ")
@@ -804,45 +748,45 @@ const main_set = """
   """
 
 // `wide` becomes another tune, and `moved` is a copy of the one that the pilot had.
-fn commit_main_study() {
-  commit_pilot()
-  send_all("ann", ["REMOVE wide", "LOAD wide 66:1 62:1 60:1", "LOAD moved 70:2 67:2 65:2"])
-  expect send("ann", search_rise) == "OK session=2 version=12 matches=4"
-  expect rejection("ann", "AVOID 2 nothing") == "no_set"
-  expect send("ann", "AVOID 2 pilot") == "OK avoided=1"
-  expect names_refused("SELECT 2 e1b e3 e2") == "ruled_out: e1b e2"
-  expect send("ann", "SELECT 2 e3") == "OK examples=1"
-  expect rejection("ann", "PIN 2 e3 moved") == "ruled_out"
-  expect pairs_from("CONTROLS 2 0 3") == "e3=wide"
-  expect send("ann", "COMMIT 2 main") == "OK version=12 pairs=1"
+fn commit_main_study(connection: Str) {
+  commit_pilot(connection)
+  send_all(connection, ["REMOVE wide", "LOAD wide 66:1 62:1 60:1", "LOAD moved 70:2 67:2 65:2"])
+  expect send(connection, search_rise) == "OK session=2 version=12 matches=4"
+  expect rejection(connection, "AVOID 2 nothing") == "no_set"
+  expect send(connection, "AVOID 2 pilot") == "OK avoided=1"
+  expect rejection(connection, "SELECT 2 e1b e3 e2") == "ruled_out: e1b e2"
+  expect send(connection, "SELECT 2 e3") == "OK examples=1"
+  expect rejection(connection, "PIN 2 e3 moved") == "ruled_out: moved"
+  expect pairs_from(connection, "CONTROLS 2 0 3") == "e3=wide"
+  expect send(connection, "COMMIT 2 main") == "OK version=12 pairs=1"
 }
 
 test "avoiding a set rules out its tunes as they were, whatever has become of their names" {
   with_server(() => {
-    commit_main_study()
+    commit_main_study("ann")
     expect send("ann", "SET main") == main_set
   })
 }
 
 test "a later set can be avoided, and its own choices don't carry over" {
   with_server(() => {
-    commit_main_study()
+    commit_main_study("ann")
     expect send("ann", pilot_set.lines()[0]) == "OK session=3 version=9 matches=4"
     expect send("ann", "AVOID 3 main") == "OK avoided=1"
-    expect rejection("ann", "SELECT 3 e3") == "ruled_out"
+    expect rejection("ann", "SELECT 3 e3") == "ruled_out: e3"
     expect send("ann", "SELECT 3 e1") == "OK examples=1"
     expect send("ann", "PIN 3 e1 wide") == "OK pins=1"
     expect send("ann", "UNAVOID 3 main") == "OK avoided=0"
     expect rejection("ann", "UNAVOID 3 main") == "not_chosen"
     expect send("ann", "SELECT 3 e3") == "OK examples=2"
-    expect pairs_from("CONTROLS 3 0 3") == "e1=wide e3=z"
+    expect pairs_from("ann", "CONTROLS 3 0 3") == "e1=wide e3=z"
     expect send("ann", "UNPIN 3 e1") == "OK pins=0"
   })
 }
 
 test "choices survive a restart, and make the same set in another order" {
   with_server(() => {
-    commit_main_study()
+    commit_main_study("ann")
     power_loss()
     start([])
     expect send("bo", "SET pilot") == pilot_set
@@ -860,8 +804,8 @@ test "choices survive a restart, and make the same set in another order" {
 
 test "a set that's avoided while it's committed and its tunes are removed is avoided whole or not" {
   with_server(() => {
-    start_pilot()
-    expect pairs_from("CONTROLS 1 0 3") == "e1=z e2=four"
+    start_pilot("ann")
+    expect pairs_from("ann", "CONTROLS 1 0 3") == "e1=z e2=four"
     send_all("bo", [search_rise])
     requests = [("ann", "COMMIT 1 pilot"), ("bo", "AVOID 1 pilot"), ("cy", "REMOVE z")]
     replies = simulate(only: [], () => tasks.map(requests, ((who, request)) => send(who, request)))
@@ -879,8 +823,8 @@ test "a set that's avoided while it's committed and its tunes are removed is avo
 const scale = "60:1 62:1 64:1 65:1 67:1"
 
 // Loads versions 1 to 7. `exact` is at distance 0 from the scale, `near` at 1, and `loose` at 2.
-fn load_scales() {
-  send_all("ann", [
+fn load_scales(connection: Str) {
+  send_all(connection, [
     "LOAD exact 60:1 62:1 64:1 65:1 67:1",
     "LOAD near 60:1 62:1 63:1 65:1 67:1 67:1",
     "LOAD loose 60:1 61:1 63:1 65:1 67:1 67:1 67:1",
@@ -903,25 +847,19 @@ fn scale_set(tolerance: Int) -> Text {
     """
 }
 
-// Returns the names of the matches that Ann is shown.
-fn matches_from(request: Str) -> Text {
-  lines = send("ann", request).lines()
-  lines.filter_map(line => line.strip_prefix("MATCH ").map(rest => rest.cut(' ').0)).join(" ")
-}
-
 test "a study goes on at other tolerances, and each session goes its own way" {
   with_server(() => {
-    load_scales()
+    load_scales("ann")
     send_all("ann", ["SEARCH interval 1 {scale}"])
-    expect matches_from("NEXT 1 1") == "exact"
+    expect matches_from("ann", "NEXT 1 1") == "exact"
     send_all("ann", ["SELECT 1 exact near", "VETO 1 famous", "PIN 1 near fall"])
-    expect pairs_from("CONTROLS 1 0 2") == "exact=down near=fall"
+    expect pairs_from("ann", "CONTROLS 1 0 2") == "exact=down near=fall"
     send_all("ann", ["REMOVE loose"])
 
     // A looser search has the old version's matches, and its set can be committed at once.
     expect send("ann", "RETRY 1 2") == "OK session=2 version=7 matches=3 examples=2 pins=1 pairs=2"
-    expect matches_from("NEXT 2 10") == "exact near loose"
-    expect matches_from("NEXT 1 10") == "near"
+    expect matches_from("ann", "NEXT 2 10") == "exact near loose"
+    expect matches_from("ann", "NEXT 1 10") == "near"
     expect send("ann", "COMMIT 2 wide") == "OK version=7 pairs=2"
     expect send("ann", "SET wide") == scale_set(2)
 
@@ -937,16 +875,16 @@ test "a study goes on at other tolerances, and each session goes its own way" {
       == "DROPPED near\nOK session=3 version=7 matches=1 examples=1 pins=0 pairs=0"
     expect rejection("ann", "COMMIT 3 strict") == "controls_needed"
     expect rejection("ann", "UNPIN 3 near") == "not_chosen"
-    expect pairs_from("CONTROLS 3 0 2") == "exact=down"
+    expect pairs_from("ann", "CONTROLS 3 0 2") == "exact=down"
 
     // An avoided set is carried over, and is taken back in one session only.
     expect send("ann", "SEARCH @7 interval 2 {scale}") == "OK session=4 version=7 matches=3"
     send_all("ann", ["AVOID 4 first"])
     expect send("ann", "RETRY 4 1") == "OK session=5 version=7 matches=2 examples=0 pins=0 pairs=0"
-    expect rejection("ann", "SELECT 5 near") == "ruled_out"
+    expect rejection("ann", "SELECT 5 near") == "ruled_out: near"
     send_all("ann", ["UNAVOID 5 first"])
     expect send("ann", "SELECT 5 near") == "OK examples=1"
-    expect rejection("ann", "SELECT 4 near") == "ruled_out"
+    expect rejection("ann", "SELECT 4 near") == "ruled_out: near"
 
     // A refusal opens nothing, and the same tolerance gives the very same set.
     expect rejection("ann", "RETRY 9 1") == "no_session"
@@ -966,10 +904,10 @@ test "a study goes on at other tolerances, and each session goes its own way" {
 test "a retry discards the controls if one has the phrase now, whether or not another would do" {
   has_another = each(true, false)
   with_server(() => {
-    load_scales()
+    load_scales("ann")
     send_all("ann", ["SEARCH interval 1 {scale}", "SELECT 1 near", "VETO 1 famous sigh"])
     if not has_another { send_all("ann", ["VETO 1 down fall"]) }
-    expect pairs_from("CONTROLS 1 20 1") == "near=loose"
+    expect pairs_from("ann", "CONTROLS 1 20 1") == "near=loose"
     expect send("ann", "RETRY 1 2") == "OK session=2 version=7 matches=3 examples=1 pins=0 pairs=0"
     expect rejection("ann", "COMMIT 2 wide") == "controls_needed"
     expect send("ann", "CONTROLS 2 20 1")
@@ -979,43 +917,43 @@ test "a retry discards the controls if one has the phrase now, whether or not an
 
 test "a stricter retry keeps the controls only if a former match isn't a nearer one" {
   with_server(() => {
-    load_scales()
+    load_scales("ann")
     send_all("ann", ["SEARCH interval 2 {scale}", "SELECT 1 near", "VETO 1 famous sigh"])
-    expect pairs_from("CONTROLS 1 20 2") is "near=down" | "near=fall"
+    expect pairs_from("ann", "CONTROLS 1 20 2") is "near=down" | "near=fall"
     expect send("ann", "RETRY 1 1") == "OK session=2 version=7 matches=2 examples=1 pins=0 pairs=0"
     expect rejection("ann", "COMMIT 2 strict") == "controls_needed"
-    expect pairs_from("CONTROLS 2 20 2") == "near=loose"
+    expect pairs_from("ann", "CONTROLS 2 20 2") == "near=loose"
 
     // `loose` is too long for this likeness.
-    expect pairs_from("CONTROLS 1 0 2") == "near=fall"
+    expect pairs_from("ann", "CONTROLS 1 0 2") == "near=fall"
     expect send("ann", "RETRY 1 1") == "OK session=3 version=7 matches=2 examples=1 pins=0 pairs=1"
   })
 }
 
 test "a retry names the examples that it leaves behind in their order, and drops their pins" {
   with_server(() => {
-    load_scales()
+    load_scales("ann")
     send_all("ann", ["SEARCH interval 2 {scale}", "SELECT 1 loose exact near", "VETO 1 famous"])
     send_all("ann", ["PIN 1 loose sigh", "PIN 1 exact down"])
     expect send("ann", "RETRY 1 0")
       == "DROPPED near\nDROPPED loose\nOK session=2 version=7 matches=1 examples=1 pins=1 pairs=0"
     expect rejection("ann", "UNPIN 2 loose") == "not_chosen"
-    expect rejection("ann", "PIN 2 exact famous") == "ruled_out"
-    expect pairs_from("CONTROLS 2 0 2") == "exact=down"
-    expect pairs_from("CONTROLS 1 0 2") == "exact=down near=fall loose=sigh"
+    expect rejection("ann", "PIN 2 exact famous") == "ruled_out: famous"
+    expect pairs_from("ann", "CONTROLS 2 0 2") == "exact=down"
+    expect pairs_from("ann", "CONTROLS 1 0 2") == "exact=down near=fall loose=sigh"
   })
 }
 
 test "a pin is left behind if its control has the phrase at the new tolerance" {
   with_server(() => {
-    load_scales()
+    load_scales("ann")
     send_all("ann", ["SEARCH interval 1 {scale}", "SELECT 1 exact near", "VETO 1 famous"])
     send_all("ann", ["PIN 1 exact down", "PIN 1 near loose"])
-    expect pairs_from("CONTROLS 1 20 2") == "exact=down near=loose"
+    expect pairs_from("ann", "CONTROLS 1 20 2") == "exact=down near=loose"
     expect send("ann", "RETRY 1 2")
       == "UNPINNED near loose\nOK session=2 version=7 matches=3 examples=2 pins=1 pairs=0"
     expect rejection("ann", "COMMIT 2 wide") == "controls_needed"
-    expect pairs_from("CONTROLS 2 20 2") == "exact=down near=sigh"
+    expect pairs_from("ann", "CONTROLS 2 20 2") == "exact=down near=sigh"
     expect send("ann", "COMMIT 1 first") == "OK version=7 pairs=2"
   })
 }
@@ -1033,7 +971,7 @@ test "a retry names each pin that it leaves behind, unless it drops the pin's ex
       "PIN 1 long loose",
       "PIN 1 exact near",
     ])
-    expect pairs_from("CONTROLS 1 0 0") == "exact=near long=loose"
+    expect pairs_from("ann", "CONTROLS 1 0 0") == "exact=near long=loose"
     expect send("ann", "RETRY 1 1")
       == "UNPINNED exact near\nOK session=2 version=5 matches=3 examples=2 pins=1 pairs=0"
     expect send("ann", "RETRY 1 2") == """
@@ -1051,17 +989,17 @@ test "a retry names each pin that it leaves behind, unless it drops the pin's ex
 
 test "a veto goes with a retry, whether its melody becomes a match or stops being one" {
   with_server(() => {
-    load_scales()
+    load_scales("ann")
     send_all("ann", ["SEARCH interval 1 {scale}", "SELECT 1 exact", "VETO 1 near loose"])
     send_all("ann", ["RETRY 1 2", "RETRY 1 0"])
-    expect rejection("ann", "SELECT 2 loose") == "ruled_out"
-    expect rejection("ann", "PIN 3 exact near") == "ruled_out"
+    expect rejection("ann", "SELECT 2 loose") == "ruled_out: loose"
+    expect rejection("ann", "PIN 3 exact near") == "ruled_out: near"
   })
 }
 
 test "a retry keeps its mode and version while others change the corpus" {
   with_server(() => {
-    load_scales()
+    load_scales("ann")
     send_all("ann", ["SEARCH contour 0 {scale}", "SELECT 1 near", "VETO 1 famous"])
     requests = [("ann", "RETRY 1 1"), ("bo", "REMOVE near"), ("cy", "LOAD late {scale}")]
     replies = simulate(only: [], () => tasks.map(requests, ((who, request)) => send(who, request)))
