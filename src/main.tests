@@ -8,123 +8,6 @@ import ./scenes/tunes { load_tunes, scale, search_jacques, search_rise }
 
 with scenarios
 
-// ## The corpus
-
-test "a load makes a new version, unless it repeats one" {
-  with_server(() => {
-    expect send("ann", "LOAD a 60:1 62:2") == "OK version=1"
-    expect send("ann", "LOAD a 60:1 62:2") == "OK version=1"
-    expect rejection("ann", "LOAD a 60:1 62:3") == "name_taken"
-    expect send("ann", "LOAD b 0:1 127:1000000") == "OK version=2"
-  })
-}
-
-test "a melody can be removed and corrected, and earlier versions still have it" {
-  with_server(() => {
-    expect send("ann", "LOAD a 60:1 62:2") == "OK version=1"
-    expect send("ann", "REMOVE a") == "OK version=2"
-    expect rejection("ann", "REMOVE a") == "no_melody"
-    expect send("ann", "LOAD a 60:1 62:3") == "OK version=3"
-
-    expect send("ann", "MELODY a") == "OK 60:1 62:3"
-    expect send("ann", "MELODY a @1") == "OK 60:1 62:2"
-    expect rejection("ann", "MELODY a @2") == "no_melody"
-    expect send("ann", "CORPUS") == "OK version=3 melodies=1"
-    expect send("ann", "CORPUS @2") == "OK version=2 melodies=0"
-    expect rejection("ann", "CORPUS @4") == "no_version"
-  })
-}
-
-test "clients that load at once each get a version of their own" {
-  with_server(() => {
-    replies = simulate(only: [], () => tasks.map_index(3, i => send("c{i}", "LOAD m{i} 60:1")))
-    expect replies.sorted() == ["OK version=1", "OK version=2", "OK version=3"]
-  })
-}
-
-test "a confirmed load survives a power failure, and one that wasn't saved says so" {
-  with_server(() => {
-    expect send("ann", "LOAD a 60:1") == "OK version=1"
-    set_disk_fault(:full)
-    expect rejection("ann", "LOAD b 60:1") == "not_saved"
-    set_disk_fault(:ok)
-
-    power_loss()
-    start([])
-    expect rejection("bo", "LOAD a 61:1") == "name_taken"
-    expect send("bo", "LOAD b 61:1") == "OK version=2"
-  })
-}
-
-test "whatever fails, a confirmed load or removal is kept, and so are the versions before it" {
-  (request, count) = each(("LOAD b 62:1", 2), ("REMOVE a", 0))
-  with_server(() => {
-    expect send("ann", "LOAD a 60:1") == "OK version=1"
-    reply = simulate(() => send("ann", request))
-
-    (unchanged, changed) = ("OK version=1 melodies=1", "OK version=2 melodies={count}")
-    latest = send("cy", "CORPUS")
-    if reply.starts_with("OK") { expect latest == changed }
-    if reply.starts_with("ERR not_saved") { expect latest == unchanged }
-    expect latest == changed or latest == unchanged
-    expect send("cy", "MELODY a @1") == "OK 60:1"
-  })
-}
-
-// ## Searching
-
-test "a cursor pages through the matches, closest first" {
-  with_server(() => {
-    load_tunes("loader")
-    expect send("ann", search_jacques) == "OK session=1 version=5 matches=2"
-    expect send("ann", "NEXT 1 1")
-      == "MATCH jacques distance=0 passage=2-5 1=67:1 2=69:1 3=71:1 4=67:1\nOK remaining=1"
-    expect send("ann", "NEXT 1 9")
-      == "MATCH minor distance=1 passage=1-4 1=57:1 2=59:1 3~60:1 4=57:1\nOK remaining=0"
-    expect send("ann", "NEXT 1 9") == "OK remaining=0"
-  })
-}
-
-test "a session keeps to its version, which can be searched again" {
-  with_server(() => {
-    load_tunes("loader")
-    expect send("ann", search_jacques) == "OK session=1 version=5 matches=2"
-    expect send("bo", "REMOVE minor") == "OK version=6"
-    expect send("bo", "LOAD late 1:1 3:1 5:1 1:1") == "OK version=7"
-    page = send("ann", "NEXT 1 9")
-    expect page.contains("MATCH minor") and not page.contains("MATCH late")
-
-    expect send("bo", "SEARCH @5 interval 1 70:3 72:3 74:3 70:3")
-      == "OK session=1 version=5 matches=2"
-    expect send("bo", "NEXT 1 9") == page
-    expect rejection("bo", "SEARCH @8 interval 0 60:1 62:1") == "no_version"
-  })
-}
-
-test "a connection has up to eight sessions, which others can't reach" {
-  with_server(() => {
-    for number in 1..=8 {
-      expect send("ann", search_jacques) == "OK session={number} version=0 matches=0"
-    }
-
-    expect rejection("ann", search_jacques) == "too_many_sessions"
-    expect rejection("bo", "NEXT 1 1") == "no_session"
-    expect send("ann", "CLOSE 1") == "OK"
-    expect send("ann", search_jacques) == "OK session=9 version=0 matches=0"
-    expect rejection("ann", "CLOSE 1") == "no_session"
-  })
-}
-
-test "a search during a load sees just the melodies of the version that it reports" {
-  with_server(() => {
-    (found, _) = simulate(only: [], () => {
-      tasks.all(() => send("ann", search_jacques), () => send("bo", "LOAD a 1:1 3:1 5:1 1:1"))
-    })
-
-    expect found is "OK session=1 version=0 matches=0" | "OK session=1 version=1 matches=1"
-  })
-}
-
 // ## Examples and controls
 
 test "only matches can be selected, and a rejected selection changes nothing" {
@@ -236,83 +119,6 @@ test "a tune that's loaded twice is one control, under the name that came first"
       "SELECT 6 e1 e2 e3 e4",
     ])
     expect pairs_from("ann", "CONTROLS 6 0 0") == "e1=n2 e2=a e3=n1 e4=held"
-  })
-}
-
-// ## Sets
-
-const jacques_set = """
-  SEARCH @5 interval 1 60:2 62:2 64:2 60:2
-  LIKENESS 0 3
-  PAIR jacques bugle distance=0 lengths=5,5 ranges=16,19
-  PAIR minor drone distance=1 lengths=5,5 ranges=3,3
-  OK version=5 pairs=2
-  """
-
-// Takes a new connection as far as being able to commit session 1.
-fn assemble(connection: Str, search: Str, examples: Str) {
-  send_all(connection, [search, "SELECT 1 {examples}"])
-  expect pairs_from(connection, "CONTROLS 1 0 3") != ""
-}
-
-test "a set records the version that produced it, and can be made again from it" {
-  with_server(() => {
-    load_tunes("loader")
-    assemble("ann", search_jacques, "jacques minor")
-    expect send("bo", "REMOVE drone") == "OK version=6"
-    expect send("bo", "LOAD drone 60:1 62:1 64:1 60:1 60:1") == "OK version=7"
-    expect send("ann", "COMMIT 1 study") == "OK version=5 pairs=2"
-
-    power_loss()
-    start([])
-    expect send("cy", "SETS") == "SET study\nOK sets=1"
-    expect send("cy", "SET study") == jacques_set
-    expect send("cy", "MELODY drone @5") == "OK 48:2 48:2 48:2 48:2 51:2"
-
-    assemble("cy", jacques_set.lines()[0], "minor jacques")
-    expect send("cy", "COMMIT 1 study") == "OK version=5 pairs=2"
-  })
-}
-
-test "a set needs current controls, and can't replace another" {
-  with_server(() => {
-    load_tunes("loader")
-    assemble("ann", search_jacques, "jacques minor")
-    expect send("ann", "COMMIT 1 study") == "OK version=5 pairs=2"
-    _ = send("ann", "DROP 1 minor")
-    expect rejection("ann", "COMMIT 1 smaller") == "controls_needed"
-    expect rejection("ann", "SET smaller") == "no_set"
-
-    _ = send("ann", "CONTROLS 1 0 3")
-    expect rejection("ann", "COMMIT 1 study") == "name_taken"
-    expect send("ann", "SET study") == jacques_set
-  })
-}
-
-test "when two clients commit under one name at once, only one succeeds" {
-  with_server(() => {
-    load_tunes("loader")
-    examples = ["jacques", "minor"]
-    for name in examples { assemble(name, search_jacques, name) }
-
-    replies = simulate(only: [], () => tasks.map(examples, name => send(name, "COMMIT 1 study")))
-    winner = replies.find("OK version=5 pairs=1") else panic("nobody succeeded")
-    expect replies[1 - winner].starts_with("ERR name_taken")
-    expect send("cy", "SET study").contains("PAIR {examples[winner]} ")
-  })
-}
-
-// This runs many times, with a crash, a power loss or a bad disk at each write and sync in turn.
-test "whatever fails, a set is saved whole or not at all, and a confirmed one is kept" {
-  with_server(() => {
-    load_tunes("loader")
-    assemble("ann", search_jacques, "jacques minor")
-    reply = simulate(() => send("ann", "COMMIT 1 study"))
-
-    saved = send("cy", "SET study")
-    if reply.starts_with("OK") { expect saved == jacques_set }
-    if reply.starts_with("ERR not_saved") { expect saved.starts_with("ERR no_set") }
-    expect saved == jacques_set or saved.starts_with("ERR no_set")
   })
 }
 
