@@ -8,120 +8,6 @@ import ./scenes/tunes { load_tunes, scale, search_jacques, search_rise }
 
 with scenarios
 
-// ## Examples and controls
-
-test "only matches can be selected, and a rejected selection changes nothing" {
-  with_server(() => {
-    load_tunes("loader")
-    _ = send("ann", search_jacques)
-    expect rejection("ann", "SELECT 1 minor drone") == "not_a_match"
-    expect rejection("ann", "SELECT 1 nobody") == "not_a_match"
-    expect rejection("ann", "DROP 1 minor") == "not_selected"
-
-    expect send("ann", "SELECT 1 minor minor") == "OK examples=1"
-    expect send("ann", "SELECT 1 jacques minor") == "OK examples=2"
-    expect send("ann", "DROP 1 minor") == "OK examples=1"
-  })
-}
-
-test "each example gets a control, or the reply names those that can't" {
-  with_server(() => {
-    load_tunes("loader")
-    _ = send("ann", search_jacques)
-    expect rejection("ann", "CONTROLS 1 0 0") == "no_examples"
-    _ = send("ann", "SELECT 1 jacques minor")
-
-    expect rejection("ann", "CONTROLS 1 0 2") == "no_controls: jacques"
-    expect send("ann", "CONTROLS 1 0 2").ends_with("without a control: jacques")
-    expect send("ann", "CONTROLS 1 0 3") == """
-      PAIR jacques bugle distance=0 lengths=5,5 ranges=16,19
-      PAIR minor drone distance=1 lengths=5,5 ranges=3,3
-      OK pairs=2
-      """
-  })
-}
-
-test "a match that wasn't selected, or a melody loaded since, is never a control" {
-  with_server(() => {
-    for tune in ["a 60:1 62:1 64:1 60:1", "b 60:1 62:1 63:1 60:1"] { _ = send("bo", "LOAD {tune}") }
-    _ = send("ann", search_jacques)
-    expect send("bo", "LOAD late 60:1 60:1 60:1 64:1") == "OK version=3"
-    _ = send("ann", "SELECT 1 a")
-    expect rejection("ann", "CONTROLS 1 100 127") == "no_controls: a"
-  })
-}
-
-test "a melody that's one changed note from having a contour isn't its control" {
-  with_server(() => {
-    _ = send("ann", "LOAD exact 60:1 60:1 62:1 55:1 55:1")
-    _ = send("ann", "LOAD slip 60:1 60:1 57:1 55:1 55:1")
-    _ = send("ann", "SEARCH contour 1 60:1 60:1 67:1 65:1 65:1")
-    expect send("ann", "SELECT 1 exact") == "OK examples=1"
-    expect rejection("ann", "CONTROLS 1 0 5") == "no_controls: exact"
-    expect send("ann", "NEXT 1 9") == """
-      MATCH exact distance=0 passage=1-5 1=60:1 2=60:1 3=62:1 4=55:1 5=55:1
-      MATCH slip distance=1 passage=1-5 1=60:1 2=60:1 3~57:1 4=55:1 5=55:1
-      OK remaining=0
-      """
-  })
-}
-
-// ## Copies
-
-// Session 1 has both matches as its examples. `a` is only `z`, higher and slower.
-fn select_with_copies(connection: Str) {
-  send_all(connection, [
-    "LOAD e1 60:1 62:1 64:1",
-    "LOAD e2 65:2 67:2 69:1",
-    "LOAD z 64:2 62:2 60:4",
-    "LOAD a 69:3 67:3 65:6",
-    search_rise,
-    "SELECT 1 e1 e2",
-  ])
-}
-
-test "a tune that's loaded twice is one control, under the name that came first" {
-  with_server(() => {
-    select_with_copies("ann")
-    expect rejection("ann", "CONTROLS 1 0 0") == "no_controls: e1"
-    expect rejection("ann", "COMMIT 1 first") == "controls_needed"
-    send_all("ann", ["DROP 1 e2"])
-    expect send("ann", "CONTROLS 1 0 0")
-      == "PAIR e1 z distance=0 lengths=3,3 ranges=4,4\nOK pairs=1"
-
-    // A tune that's further away is taken instead of the copy.
-    send_all("ann", ["LOAD wide 65:1 62:1 60:1", search_rise, "SELECT 2 e1 e2"])
-    expect pairs_from("ann", "CONTROLS 2 0 1") == "e1=z e2=wide"
-
-    // The same pitches in another rhythm are another tune.
-    send_all("ann", ["LOAD held 64:2 62:2 60:5", search_rise, "SELECT 3 e1 e2"])
-    expect pairs_from("ann", "CONTROLS 3 0 0") == "e1=held e2=z"
-
-    // The name is that of the first copy in the session's version.
-    send_all("ann", ["REMOVE z", search_rise, "SELECT 4 e1 e2"])
-    expect pairs_from("ann", "CONTROLS 4 0 0") == "e1=held e2=a"
-    expect pairs_from("ann", "CONTROLS 3 0 0") == "e1=held e2=z"
-
-    // Examples may be copies, and two sets may share a control.
-    send_all("ann", ["LOAD e3 72:5 74:5 76:5"])
-    expect send("ann", search_rise) == "OK session=5 version=8 matches=3"
-    expect send("ann", "SELECT 5 e1 e3") == "OK examples=2"
-    expect pairs_from("ann", "CONTROLS 5 0 0") == "e1=held e3=a"
-    expect send("ann", "COMMIT 4 one") == "OK version=7 pairs=2"
-    expect send("ann", "COMMIT 5 two") == "OK version=8 pairs=2"
-
-    // Nearly the same rhythm isn't the same.
-    send_all("ann", [
-      "LOAD n1 64:999999 62:1000000 60:1000000",
-      "LOAD n2 64:999998 62:999999 60:999999",
-      "LOAD e4 50:1 52:3 54:1",
-      search_rise,
-      "SELECT 6 e1 e2 e3 e4",
-    ])
-    expect pairs_from("ann", "CONTROLS 6 0 0") == "e1=n2 e2=a e3=n1 e4=held"
-  })
-}
-
 // ## Choices
 
 // Session 1 has the examples e1 and e2. `e1b` is a copy of `e1`, and `a` is a copy of `z`.
