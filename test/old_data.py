@@ -1,6 +1,6 @@
 #!/usr/bin/env python3
 """Opens a data folder that was written before sets had choices. The build of that time loaded the
-nine melodies of `start_pilot` in src/main.tests, and committed the set `old`.
+nine melodies of `start_pilot` in src/scenes/choosing.tests, and committed the set `old`.
 """
 import os
 import shutil
