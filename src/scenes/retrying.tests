@@ -1,14 +1,10 @@
-// These tests run the real main on a simulated network, disk and clock.
+// Trying another tolerance with RETRY.
 import tasks
-import server/scenarios { power_loss, send_sigterm, set_disk_fault, start, wait, write_bytes }
-import ./scenes/client {
-  matches_from, pairs_from, rejection, send, send_all, server_port, with_server,
-}
-import ./scenes/tunes { load_tunes, scale, search_jacques, search_rise }
+import server/scenarios
+import ./client { matches_from, pairs_from, rejection, send, send_all, with_server }
+import ./tunes { scale }
 
 with scenarios
-
-// ## Trying another tolerance
 
 // Loads versions 1 to 7. `exact` is at distance 0 from the scale, `near` at 1, and `loose` at 2.
 fn load_scales(connection: Str) {
