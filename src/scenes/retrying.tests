@@ -31,52 +31,92 @@ fn scale_set(tolerance: Int) -> Text {
     """
 }
 
-test "a study goes on at other tolerances, and each session goes its own way" {
-  with_server(() => {
-    load_scales("ann")
-    send_all("ann", ["SEARCH interval 1 {scale}"])
-    expect matches_from("ann", "NEXT 1 1") == "exact"
-    send_all("ann", ["SELECT 1 exact near", "VETO 1 famous", "PIN 1 near fall"])
-    expect pairs_from("ann", "CONTROLS 1 0 2") == "exact=down near=fall"
-    send_all("ann", ["REMOVE loose"])
+// Session 1 is at tolerance 1, has passed one match, and is ready to commit as `scale_set(1)`.
+// `loose` has been removed since its search.
+fn start_study(connection: Str) {
+  load_scales(connection)
+  send_all(connection, ["SEARCH interval 1 {scale}"])
+  expect matches_from(connection, "NEXT 1 1") == "exact"
+  send_all(connection, ["SELECT 1 exact near", "VETO 1 famous", "PIN 1 near fall"])
+  expect pairs_from(connection, "CONTROLS 1 0 2") == "exact=down near=fall"
+  send_all(connection, ["REMOVE loose"])
+}
 
-    // A looser search has the old version's matches, and its set can be committed at once.
+test "a looser retry has the old version's matches, and a cursor of its own" {
+  with_server(() => {
+    start_study("ann")
     expect send("ann", "RETRY 1 2") == "OK session=2 version=7 matches=3 examples=2 pins=1 pairs=2"
     expect matches_from("ann", "NEXT 2 10") == "exact near loose"
     expect matches_from("ann", "NEXT 1 10") == "near"
+  })
+}
+
+test "a retry that keeps the controls can be committed at once" {
+  with_server(() => {
+    start_study("ann")
+    send_all("ann", ["RETRY 1 2"])
     expect send("ann", "COMMIT 2 wide") == "OK version=7 pairs=2"
     expect send("ann", "SET wide") == scale_set(2)
+  })
+}
 
-    // Changing the new session leaves the old one alone.
+test "changing the new session leaves the old one alone" {
+  with_server(() => {
+    start_study("ann")
+    send_all("ann", ["RETRY 1 2", "COMMIT 2 wide"])
     expect send("ann", "SELECT 2 loose") == "OK examples=3"
     expect rejection("ann", "COMMIT 2 more") == "controls_needed"
     expect send("ann", "UNVETO 2 famous") == "OK vetoes=0"
     expect send("ann", "COMMIT 1 first") == "OK version=7 pairs=2"
     expect send("ann", "SET first") == scale_set(1)
+  })
+}
 
-    // A stricter search drops an example, with its pin and the controls.
+test "a stricter retry drops an example, with its pin and the controls" {
+  with_server(() => {
+    start_study("ann")
     expect send("ann", "RETRY 1 0")
-      == "DROPPED near\nOK session=3 version=7 matches=1 examples=1 pins=0 pairs=0"
-    expect rejection("ann", "COMMIT 3 strict") == "controls_needed"
-    expect rejection("ann", "UNPIN 3 near") == "not_chosen"
-    expect pairs_from("ann", "CONTROLS 3 0 2") == "exact=down"
+      == "DROPPED near\nOK session=2 version=7 matches=1 examples=1 pins=0 pairs=0"
+    expect rejection("ann", "COMMIT 2 strict") == "controls_needed"
+    expect rejection("ann", "UNPIN 2 near") == "not_chosen"
+    expect pairs_from("ann", "CONTROLS 2 0 2") == "exact=down"
+  })
+}
 
-    // An avoided set is carried over, and is taken back in one session only.
-    expect send("ann", "SEARCH @7 interval 2 {scale}") == "OK session=4 version=7 matches=3"
-    send_all("ann", ["AVOID 4 first"])
-    expect send("ann", "RETRY 4 1") == "OK session=5 version=7 matches=2 examples=0 pins=0 pairs=0"
-    expect rejection("ann", "SELECT 5 near") == "ruled_out: near"
-    send_all("ann", ["UNAVOID 5 first"])
-    expect send("ann", "SELECT 5 near") == "OK examples=1"
-    expect rejection("ann", "SELECT 4 near") == "ruled_out: near"
+test "an avoided set is carried over, and is taken back in one session only" {
+  with_server(() => {
+    start_study("ann")
+    send_all("ann", ["COMMIT 1 first"])
+    expect send("ann", "SEARCH @7 interval 2 {scale}") == "OK session=2 version=7 matches=3"
+    send_all("ann", ["AVOID 2 first"])
+    expect send("ann", "RETRY 2 1") == "OK session=3 version=7 matches=2 examples=0 pins=0 pairs=0"
+    expect rejection("ann", "SELECT 3 near") == "ruled_out: near"
+    send_all("ann", ["UNAVOID 3 first"])
+    expect send("ann", "SELECT 3 near") == "OK examples=1"
+    expect rejection("ann", "SELECT 2 near") == "ruled_out: near"
+  })
+}
 
-    // A refusal opens nothing, and the same tolerance gives the very same set.
-    expect rejection("ann", "RETRY 9 1") == "no_session"
-    expect rejection("ann", "RETRY 1 4") == "bad_tolerance"
-    for number in 6..=8 {
+test "a retry at the same tolerance gives the very same set, whatever retries came before" {
+  with_server(() => {
+    start_study("ann")
+    send_all("ann", ["COMMIT 1 first", "RETRY 1 2"])
+    expect send("ann", "RETRY 1 0").starts_with("DROPPED near\nOK session=3 ")
+    for number in 4..=8 {
       expect send("ann", "RETRY 1 1")
         == "OK session={number} version=7 matches=2 examples=2 pins=1 pairs=2"
       expect send("ann", "COMMIT {number} first") == "OK version=7 pairs=2"
+    }
+  })
+}
+
+test "a refused retry opens nothing, and too many sessions is the last reason to refuse one" {
+  with_server(() => {
+    start_study("ann")
+    expect rejection("ann", "RETRY 9 1") == "no_session"
+    expect rejection("ann", "RETRY 1 4") == "bad_tolerance"
+    for number in 2..=8 {
+      expect send("ann", "RETRY 1 1").starts_with("OK session={number} ")
     }
 
     expect rejection("ann", "RETRY 1 1") == "too_many_sessions"
