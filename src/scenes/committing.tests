@@ -80,3 +80,34 @@ test "whatever fails, a set is saved whole or not at all, and a confirmed one is
     expect saved == jacques_set or saved.starts_with("ERR no_set")
   })
 }
+
+test "a study by rhythm is committed under several names, which are listed in ASCII order" {
+  with_server(() => {
+    expect send("ann", "SETS") == "OK sets=0"
+    send_all("ann", [
+      "LOAD dotted 60:3 62:1 64:2 65:2",
+      "LOAD slow 72:4 70:6 69:2 67:4 65:4",
+      "LOAD even 60:2 62:2 64:2 65:2",
+      "LOAD halting 67:1 65:2 64:4 62:8 60:16",
+    ])
+    expect send("ann", "SEARCH rhythm 0 50:9 50:3 50:6 50:6") == "OK session=1 version=4 matches=2"
+    expect send("ann", "NEXT 1 9") == """
+      MATCH dotted distance=0 passage=1-4 1=60:3 2=62:1 3=64:2 4=65:2
+      MATCH slow distance=0 passage=2-5 1=70:6 2=69:2 3=67:4 4=65:4
+      OK remaining=0
+      """
+
+    send_all("ann", ["SELECT 1 slow dotted"])
+    expect send("ann", "CONTROLS 1 0 0") == """
+      PAIR dotted even distance=0 lengths=4,4 ranges=5,5
+      PAIR slow halting distance=0 lengths=5,5 ranges=7,7
+      OK pairs=2
+      """
+
+    for name in ["slow", "Main", "b"] {
+      expect send("ann", "COMMIT 1 {name}") == "OK version=4 pairs=2"
+    }
+
+    expect send("ann", "SETS") == "SET Main\nSET b\nSET slow\nOK sets=3"
+  })
+}

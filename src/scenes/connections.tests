@@ -31,6 +31,17 @@ test "a line that isn't a command closes the connection, and the lines after it 
   })
 }
 
+test "wrong arguments leave the connection open, but a command in lower case closes it" {
+  with_server(() => {
+    expect send("ann", search_jacques) == "OK session=1 version=0 matches=0"
+    expect rejection("ann", "CORPUS 1") == "bad_arguments"
+    expect send("ann", "NEXT 1 1") == "OK remaining=0"
+    reply = write_bytes("ann", "corpus\n", 1s)
+    expect reply.bytes() == "ERR unknown_command that isn't a command\n"
+    expect reply.is_closed()
+  })
+}
+
 test "a line that's too long is rejected" {
   with_server(() => {
     expect rejection("ann", "LOAD a{" 60:1".repeat(60_000)}") == "line_too_long"

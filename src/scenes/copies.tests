@@ -95,3 +95,37 @@ test "nearly the same rhythm isn't the same" {
     expect pairs_from("ann", "CONTROLS 1 0 0") == "e1=n2 e2=a e3=n1 e4=held"
   })
 }
+
+test "a name that's loaded again counts as loaded later" {
+  (version, control) = each(("", "a"), ("@3", "z"))
+  with_server(() => {
+    send_all("ann", [
+      "LOAD e 60:1 62:1 64:1",
+      "LOAD z 64:2 62:2 60:4",
+      "LOAD a 69:3 67:3 65:6",
+      "REMOVE z",
+      "LOAD z 64:2 62:2 60:4",
+      "SEARCH {version} interval 0 60:1 62:1 64:1",
+      "SELECT 1 e",
+    ])
+    expect send("ann", "CONTROLS 1 0 0")
+      == "PAIR e {control} distance=0 lengths=3,3 ranges=4,4\nOK pairs=1"
+  })
+}
+
+test "melodies of one note are copies" {
+  with_server(() => {
+    send_all("ann", [
+      "LOAD e 60:1 62:1",
+      "LOAD f 70:1 72:3",
+      "LOAD low 40:1",
+      "LOAD high 90:7",
+      "SEARCH interval 0 60:1 62:1",
+      "SELECT 1 e",
+    ])
+    expect send("ann", "CONTROLS 1 50 2")
+      == "PAIR e low distance=0 lengths=2,1 ranges=2,0\nOK pairs=1"
+    send_all("ann", ["SELECT 1 f"])
+    expect rejection("ann", "CONTROLS 1 50 2") is "no_controls: e" | "no_controls: f"
+  })
+}

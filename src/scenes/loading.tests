@@ -65,3 +65,10 @@ test "whatever fails, a confirmed load or removal is kept, and so are the versio
     expect send("cy", "MELODY a @1") == "OK 60:1"
   })
 }
+
+test "a number may have leading zeros" {
+  with_server(() => {
+    expect send("ann", "LOAD a 060:01") == "OK version=1"
+    expect send("ann", "MELODY a @01") == "OK 60:1"
+  })
+}

@@ -1,7 +1,7 @@
 // Selecting examples, and asking for their controls.
 import server/scenarios
-import ./client { rejection, send, with_server }
-import ./tunes { load_tunes, search_jacques }
+import ./client { pairs_from, rejection, send, send_all, with_server }
+import ./tunes { load_tunes, search_jacques, search_rise }
 
 with scenarios
 
@@ -57,6 +57,47 @@ test "a melody that's one changed note from having a contour isn't its control" 
       MATCH exact distance=0 passage=1-5 1=60:1 2=60:1 3=62:1 4=55:1 5=55:1
       MATCH slip distance=1 passage=1-5 1=60:1 2=60:1 3~57:1 4=55:1 5=55:1
       OK remaining=0
+      """
+  })
+}
+
+test "a refusal keeps the earlier controls" {
+  with_server(() => {
+    send_all("ann", [
+      "LOAD e 60:1 62:1 64:1",
+      "LOAD wide 65:1 62:1 60:1",
+      search_rise,
+      "SELECT 1 e",
+    ])
+    expect pairs_from("ann", "CONTROLS 1 0 1") == "e=wide"
+    expect rejection("ann", "CONTROLS 1 0 0") == "no_controls: e"
+    send_all("ann", ["COMMIT 1 kept"])
+    expect send("ann", "SET kept") == """
+      SEARCH @2 interval 0 60:1 62:1 64:1
+      LIKENESS 0 1
+      PAIR e wide distance=0 lengths=3,3 ranges=4,5
+      OK version=2 pairs=1
+      """
+  })
+}
+
+// Any two of the three would do, but a saved set can be made again only if the choice stays the
+// same.
+test "of equally near controls, it's always the same ones that are given" {
+  with_server(() => {
+    send_all("ann", [
+      "LOAD e1 60:1 62:1 64:1",
+      "LOAD e2 60:1 62:1 64:2",
+      "LOAD z 64:1 62:1 60:1",
+      "LOAD y 64:1 62:1 60:2",
+      "LOAD x 64:1 62:1 60:3",
+      search_rise,
+      "SELECT 1 e2 e1",
+    ])
+    expect send("ann", "CONTROLS 1 0 0") == """
+      PAIR e1 y distance=0 lengths=3,3 ranges=4,4
+      PAIR e2 z distance=0 lengths=3,3 ranges=4,4
+      OK pairs=2
       """
   })
 }
