@@ -87,101 +87,91 @@ pub fn run(edit desk: Desk, request: Request) -> Text {
   match request {
     :load(melody) => state.change(draft => {
       draft.corpus.load(melody)
-      "OK version={draft.corpus.version}"
+      replies.corpus_version(draft.corpus.version)
     })
     :remove(name) => state.change(draft => {
       draft.corpus.remove(name)
-      "OK version={draft.corpus.version}"
+      replies.corpus_version(draft.corpus.version)
     })
     :describe_corpus(requested) => {
       corpus = database.state().corpus
       version = corpus.resolve(requested)
-      "OK version={version} melodies={corpus.melodies(version).size}"
+      replies.corpus_size(version, corpus.melodies(version).size)
     }
     :show_melody(name, requested) => {
       corpus = database.state().corpus
-      "OK {replies.notes(corpus.melody(name, corpus.resolve(requested)).notes)}"
+      replies.melody_notes(corpus.melody(name, corpus.resolve(requested)).notes)
     }
     :search(query, requested) => {
       number = desk.open(() => start_session(query, requested))
-      session = desk.session(number)
-      "OK session={number} version={session.version} matches={session.remaining()}"
+      replies.opened(number, desk.session(number))
     }
     :retry(number, tolerance) => {
       earlier = desk.session(number)
       query = Query(earlier.query.mode, tolerance, earlier.query.phrase)
       opened = desk.open(() => retry_session(earlier, query))
       session = desk.session(opened)
-      "{replies.losses(session.losses_since(earlier))}"
-        + "OK session={opened} version={session.version} matches={session.remaining()}"
-        + " examples={session.examples.size} pins={session.pins.size}"
-        + " pairs={session.controls?.melodies.size else 0}"
+      replies.retried(opened, session, session.losses_since(earlier))
     }
     :next(number, count) => next_page(edit desk.session(number), count)
     :select(number, names) => {
       edit session = desk.session(number)
       session.select(names)
-      "OK examples={session.examples.size}"
+      replies.example_count(session)
     }
     :drop(number, name) => {
       edit session = desk.session(number)
       session.drop(name)
-      "OK examples={session.examples.size}"
+      replies.example_count(session)
     }
     :veto(number, names) => {
       edit session = desk.session(number)
       session.veto(names)
-      "OK vetoes={session.exclusions.vetoes.size}"
+      replies.veto_count(session)
     }
     :unveto(number, name) => {
       edit session = desk.session(number)
       session.unveto(name)
-      "OK vetoes={session.exclusions.vetoes.size}"
+      replies.veto_count(session)
     }
     :avoid(number, set) => {
       edit session = desk.session(number)
       session.avoid(set, database.state().melodies_of_set(set))
-      "OK avoided={session.exclusions.avoided.size}"
+      replies.avoided_count(session)
     }
     :unavoid(number, set) => {
       edit session = desk.session(number)
       session.unavoid(set)
-      "OK avoided={session.exclusions.avoided.size}"
+      replies.avoided_count(session)
     }
     :pin(number, example, control) => {
       edit session = desk.session(number)
       session.pin(example, control)
-      "OK pins={session.pins.size}"
+      replies.pin_count(session)
     }
     :unpin(number, example) => {
       edit session = desk.session(number)
       session.unpin(example)
-      "OK pins={session.pins.size}"
+      replies.pin_count(session)
     }
     :choose_controls(number, likeness) => {
       edit session = desk.session(number)
       session = in_background(() => session.with_controls(likeness))
-      "{replies.pairs(session.to_set().pairs)}OK pairs={session.examples.size}"
+      replies.chosen_controls(session.to_set().pairs)
     }
     :commit(number, name) => {
       set = desk.session(number).to_set()
       state.change(draft => {
         draft.sets.commit(name, set)
-        "OK version={set.version} pairs={set.pairs.size}"
+        replies.committed(set)
       })
     }
     :close(number) => {
       desk.close(number)
-      "OK"
+      replies.closed()
     }
-    :show_set(name) => {
-      set = database.state().sets.get(name)
-      "{replies.recipe(set)}{replies.pairs(set.pairs)}OK version={set.version} pairs={set.pairs.size}"
-    }
-    :list_sets => {
-      names = database.state().sets.names()
-      "{names.map(name => "SET {name}\n").join("")}OK sets={names.size}"
-    }
+    :show_set(name) => replies.whole_set(database.state().sets.get(name))
+    :list_sets => replies.set_names(database.state().sets.names())
   }
 }
 
@@ -227,7 +217,7 @@ fn next_page(edit session: Session, limit: PageSize) -> Text {
   (results, first, count) = (session.results, session.position, min(limit, session.remaining()))
   page = in_background(() => replies.matches(results.value, first, count))
   session.advance(count)
-  "{page}OK remaining={session.remaining()}"
+  replies.page(page, session.remaining())
 }
 
 // Runs long work on another thread, so that other clients are served meanwhile.

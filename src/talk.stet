@@ -10,6 +10,7 @@ import ./exclusions { RuledOut }
 import ./parting
 import ./protocol
 import ./rejection { Rejection }
+import ./replies
 
 const max_line_size = 256 << 10  // This is about twice what the longest melody needs.
 
@@ -48,12 +49,12 @@ pub fn handle_connection(edit connection: listener.Connection) {
       match e {
         // The client may be speaking another protocol, so its later lines mustn't run as commands.
         Rejection(:unknown_command) => return hang_up(connection.socket, :unknown_command)
-        Rejection(reason) => error_line(reason)
-        NoControls(left) => "{error_line(:no_controls)} {left.examples.join(" ")}"
-        RuledOut(barred) => "{error_line(:ruled_out)} {barred.names.join(" ")}"
+        Rejection(reason) => replies.rejected(reason)
+        NoControls(left) => replies.no_controls(left)
+        RuledOut(barred) => replies.ruled_out(barred)
         error.Error(failure) => {
           Log.line("can't save a change: {failure}")
-          error_line(if failure.had_no_effect() { :not_saved } else { :maybe_saved })
+          replies.rejected(if failure.had_no_effect() { :not_saved } else { :maybe_saved })
         }
       }
     }
@@ -83,7 +84,7 @@ fn read_line(edit connection: listener.Connection, edit line: List<u8>) {
 
 pub fn send_goodbye(socket: net.Conn, reason: listener.EndReason) {
   match reason {
-    :full => _ = Net.write(socket, "{error_line(:full)}\n")
+    :full => _ = Net.write(socket, "{replies.rejected(:full)}\n")
     :too_long => hang_up(socket, :line_too_long)
     :idle => hang_up(socket, :idle)
     :stopped(:memory) => hang_up(socket, :out_of_memory)
@@ -92,7 +93,5 @@ pub fn send_goodbye(socket: net.Conn, reason: listener.EndReason) {
 }
 
 fn hang_up(socket: net.Conn, reason: Rejection?) {
-  parting.hang_up(socket, reason.map(it => "{error_line(it)}\n") else "", max_pause)
+  parting.hang_up(socket, reason.map(it => "{replies.rejected(it)}\n") else "", max_pause)
 }
-
-fn error_line(reason: Rejection) -> Text { "ERR {reason.name} {reason.explanation}" }
