@@ -1,12 +1,14 @@
-// Carries out a request, and returns its reply. A write is answered only once it's on disk, and a
-// read sees only what's on disk.
+// States what a request may do, and passes it to its command's handler.
+part handlers
+
 import cores
 import tasks
 import server/saved_state
+import ./controls { Likeness }
 import ./corpus { Corpus, Version }
 import ./desk { Desk }
-import ./melody { Name }
-import ./pattern { Query }
+import ./melody { Melody, Name }
+import ./pattern { Query, Tolerance }
 import ./pinning { are_pins_without }
 import ./protocol { PageSize, Request }
 import ./rejection { Rejection }
@@ -14,8 +16,6 @@ import ./replies
 import ./session { has_name, Session }
 import ./sets { Sets }
 import ./state { database, State }
-
-pub const max_work_time = 60s
 
 pub fn run(edit desk: Desk, request: Request) -> Text {
   // A rejected request leaves every session as it was, even if the reason is `busy`.
@@ -85,144 +85,27 @@ pub fn run(edit desk: Desk, request: Request) -> Text {
   }
 
   match request {
-    :load(melody) => state.change(draft => {
-      draft.corpus.load(melody)
-      replies.corpus_version(draft.corpus.version)
-    })
-    :remove(name) => state.change(draft => {
-      draft.corpus.remove(name)
-      replies.corpus_version(draft.corpus.version)
-    })
-    :describe_corpus(requested) => {
-      corpus = database.state().corpus
-      version = corpus.resolve(requested)
-      replies.corpus_size(version, corpus.melodies(version).size)
-    }
-    :show_melody(name, requested) => {
-      corpus = database.state().corpus
-      replies.melody_notes(corpus.melody(name, corpus.resolve(requested)).notes)
-    }
-    :search(query, requested) => {
-      number = desk.open(() => start_session(query, requested))
-      replies.opened(number, desk.session(number))
-    }
-    :retry(number, tolerance) => {
-      earlier = desk.session(number)
-      query = Query(earlier.query.mode, tolerance, earlier.query.phrase)
-      opened = desk.open(() => retry_session(earlier, query))
-      session = desk.session(opened)
-      replies.retried(opened, session, session.losses_since(earlier))
-    }
+    :load(melody) => load(melody)
+    :remove(name) => remove(name)
+    :describe_corpus(requested) => describe_corpus(requested)
+    :show_melody(name, requested) => show_melody(name, requested)
+    :search(query, requested) => search(edit desk, query, requested)
+    :retry(number, tolerance) => retry(edit desk, number, tolerance)
     :next(number, count) => next_page(edit desk.session(number), count)
-    :select(number, names) => {
-      edit session = desk.session(number)
-      session.select(names)
-      replies.example_count(session)
-    }
-    :drop(number, name) => {
-      edit session = desk.session(number)
-      session.drop(name)
-      replies.example_count(session)
-    }
-    :veto(number, names) => {
-      edit session = desk.session(number)
-      session.veto(names)
-      replies.veto_count(session)
-    }
-    :unveto(number, name) => {
-      edit session = desk.session(number)
-      session.unveto(name)
-      replies.veto_count(session)
-    }
-    :avoid(number, set) => {
-      edit session = desk.session(number)
-      session.avoid(set, database.state().melodies_of_set(set))
-      replies.avoided_count(session)
-    }
-    :unavoid(number, set) => {
-      edit session = desk.session(number)
-      session.unavoid(set)
-      replies.avoided_count(session)
-    }
-    :pin(number, example, control) => {
-      edit session = desk.session(number)
-      session.pin(example, control)
-      replies.pin_count(session)
-    }
-    :unpin(number, example) => {
-      edit session = desk.session(number)
-      session.unpin(example)
-      replies.pin_count(session)
-    }
-    :choose_controls(number, likeness) => {
-      edit session = desk.session(number)
-      session = in_background(() => session.with_controls(likeness))
-      replies.chosen_controls(session.to_set().pairs)
-    }
-    :commit(number, name) => {
-      set = desk.session(number).to_set()
-      state.change(draft => {
-        draft.sets.commit(name, set)
-        replies.committed(set)
-      })
-    }
-    :close(number) => {
-      desk.close(number)
-      replies.closed()
-    }
-    :show_set(name) => replies.whole_set(database.state().sets.get(name))
-    :list_sets => replies.set_names(database.state().sets.names())
+    :close(number) => close(edit desk, number)
+    :select(number, names) => select(edit desk.session(number), names)
+    :drop(number, name) => drop(edit desk.session(number), name)
+    :veto(number, names) => veto(edit desk.session(number), names)
+    :unveto(number, name) => unveto(edit desk.session(number), name)
+    :avoid(number, set) => avoid(edit desk.session(number), set)
+    :unavoid(number, set) => unavoid(edit desk.session(number), set)
+    :pin(number, example, control) => pin(edit desk.session(number), example, control)
+    :unpin(number, example) => unpin(edit desk.session(number), example)
+    :choose_controls(number, likeness) => choose_controls(edit desk.session(number), likeness)
+    :commit(number, name) => commit(desk.session(number), name)
+    :show_set(name) => show_set(name)
+    :list_sets => list_sets()
   }
-}
-
-fn start_session(query: Query, requested: Version?) -> Session {
-  claim if succeeds { is_search_for(result, query, requested) }
-
-  corpus = database.state().corpus
-  version = corpus.resolve(requested)
-  melodies = corpus.melodies(version)
-  session = in_background(() => Session(query, version, melodies))
-  prove session.query == query and session.version == version
-  session
-}
-
-// The search and the carrying over are one piece of work, so they share one time limit.
-fn retry_session(earlier: Session, query: Query) -> Session {
-  claim if succeeds {
-    is_search_for(result, query, earlier.version) and result.is_retry_of(earlier)
-  }
-
-  corpus = database.state().corpus
-  melodies = corpus.melodies(corpus.resolve(earlier.version))
-  session = in_background(() => earlier.retried(query, melodies))
-  prove session.query == query and session.version == earlier.version
-  prove identical(session.exclusions, earlier.exclusions)
-  session
-}
-
-// The cursor moves only once the page is ready, so a rejection skips no hit.
-fn next_page(edit session: Session, limit: PageSize) -> Text {
-  claim if fails { identical(session, old session) }
-
-  // The page has just the hits that the cursor passes.
-  claim if succeeds {
-    any replies.matches(shown, start, size) returned lines {
-      shown == session.results.value
-        and start == old session.position
-        and session.position == start + size
-        and result.starts_with(lines)
-    }
-  }
-
-  (results, first, count) = (session.results, session.position, min(limit, session.remaining()))
-  page = in_background(() => replies.matches(results.value, first, count))
-  session.advance(count)
-  replies.page(page, session.remaining())
-}
-
-// Runs long work on another thread, so that other clients are served meanwhile.
-fn in_background<T: Copy + Owned, E: Copy>(work: pure fn() -> T fails E) -> T {
-  tasks.limit_waits(max_work_time, () => cores.compute(() => work())) else fail Rejection.busy
 }
 
 // ## What the claims mean

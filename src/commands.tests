@@ -1,6 +1,6 @@
 // These tests run requests on a real store, without a connection.
 import system { FakeDisk, FakeEnv }
-import ./controls { Likeness, NoControls, Profile }
+import ./controls { NoControls, Profile }
 import ./exclusions { RuledOut }
 import ./melody { Note, Pitch }
 import ./model
