@@ -9,11 +9,10 @@ import ./corpus { Corpus, Version }
 import ./desk { Desk }
 import ./melody { Melody, Name }
 import ./pattern { Query, Tolerance }
-import ./pinning { are_pins_without }
 import ./protocol { PageSize, Request }
 import ./rejection { Rejection }
 import ./replies
-import ./session { has_name, Session }
+import ./session { Session }
 import ./sets { Sets }
 import ./state { database, State }
 
@@ -39,16 +38,7 @@ pub fn run(edit desk: Desk, request: Request) -> Text {
   // A new session has searched the version that was asked for, or that of the session it retries.
   claim every number: Int {
     if (old desk).opened(number) is none and desk.opened(number) is some(new) {
-      match request {
-        :search(query, requested) => is_search_for(new, query, requested)
-        :retry(named, tolerance) => (old desk).opened(named) is some(earlier)
-          and new.query.mode == earlier.query.mode
-          and new.query.phrase == earlier.query.phrase
-          and new.query.tolerance == tolerance
-          and is_search_for(new, new.query, earlier.version)
-          and new.is_retry_of(earlier)
-        else => false
-      }
+      is_opened_by(request, old desk, new)
     }
   }
 
@@ -120,35 +110,33 @@ spec fn is_search_for(session: Session, query: Query, requested: Version?) -> Bo
   }
 }
 
+// Whether `new` is the session that `request` should add to this desk.
+spec fn is_opened_by(request: Request, desk: Desk, new: Session) -> Bool {
+  match request {
+    :search(query, requested) => is_search_for(new, query, requested)
+    :retry(named, tolerance) => desk.opened(named) is some(earlier)
+      and new.query.mode == earlier.query.mode
+      and new.query.phrase == earlier.query.phrase
+      and new.query.tolerance == tolerance
+      and is_search_for(new, new.query, earlier.version)
+      and new.is_retry_of(earlier)
+    else => false
+  }
+}
+
 // Whether `request` takes the session with this number from `was` to `now`.
 spec fn is_effect_of(request: Request, number: Int, was: Session, now: Session) -> Bool {
   now.has_search_of(was) and match request {
-    :next(named, count) if named == number => now.position
-        == min(was.position + count, was.results.hits.size)
-      and now.examples == was.examples
-      and now.controls == was.controls
-      and now.has_choices_of(was)
-    :select(named, names) if named == number => now.position == was.position
-      and now.has_choices_of(was)
-      and every name: Name {
-        has_name(now.examples, name) == (has_name(was.examples, name) or names.has(name))
-      }
-    :drop(named, dropped) if named == number => now.position == was.position
-      and identical(now.exclusions, was.exclusions)
-      and are_pins_without(was.pins, dropped, now.pins)
-      and every name: Name {
-        has_name(now.examples, name) == (has_name(was.examples, name) and name != dropped)
-      }
+    :next(named, count) if named == number => now.is_after_next(was, count)
+    :select(named, names) if named == number => now.is_after_select(was, names)
+    :drop(named, name) if named == number => now.is_after_drop(was, name)
     :veto(named, names) if named == number => now.is_after_veto(was, names)
     :unveto(named, name) if named == number => now.is_after_unveto(was, name)
     :avoid(named, set) if named == number => now.is_after_avoid(was, set)
     :unavoid(named, set) if named == number => now.is_after_unavoid(was, set)
     :pin(named, example, control) if named == number => now.is_after_pin(was, example, control)
     :unpin(named, example) if named == number => now.is_after_unpin(was, example)
-    :choose_controls(named, likeness) if named == number => now.position == was.position
-      and now.examples == was.examples
-      and now.has_choices_of(was)
-      and now.controls?.likeness == likeness
+    :choose_controls(named, likeness) if named == number => now.is_after_controls(was, likeness)
     else => identical(now, was)
   }
 }

@@ -114,6 +114,37 @@ pub spec fn follows_choices(
   }
 }
 
+// Each of these four is a command's effect. choices.stet has those of the choices.
+
+pub spec fn Session.is_after_next(self, was: Session, count: Int) -> Bool {
+  @position == min(was.position + count, was.results.hits.size)
+    and @examples == was.examples
+    and @controls == was.controls
+    and @has_choices_of(was)
+}
+
+pub spec fn Session.is_after_select(self, was: Session, names: [Name]) -> Bool {
+  @position == was.position and @has_choices_of(was) and every name: Name {
+    has_name(@examples, name) == (has_name(was.examples, name) or names.has(name))
+  }
+}
+
+pub spec fn Session.is_after_drop(self, was: Session, dropped: Name) -> Bool {
+  @position == was.position
+    and identical(@exclusions, was.exclusions)
+    and are_pins_without(was.pins, dropped, @pins)
+    and every name: Name {
+      has_name(@examples, name) == (has_name(was.examples, name) and name != dropped)
+    }
+}
+
+pub spec fn Session.is_after_controls(self, was: Session, likeness: Likeness) -> Bool {
+  @position == was.position
+    and @examples == was.examples
+    and @has_choices_of(was)
+    and @controls?.likeness == likeness
+}
+
 // ## The search and its cursor
 
 // `melodies` are those of the corpus at `version`. The session never searches the corpus again.
@@ -136,8 +167,7 @@ pub fn Session.remaining(self) -> Size { @results.hits.size - @position }
 
 pub fn Session.advance(edit self, count: Size) {
   require count <= @remaining()
-  claim @position == old @position + count
-  claim @examples == old @examples and @controls == old @controls and @has_choices_of(old self)
+  claim @is_after_next(old self, count)
 
   @position += count
 }
@@ -147,8 +177,7 @@ pub fn Session.advance(edit self, count: Size) {
 // Selects all of these melodies, or fails and selects none. Any hit that isn't ruled out may be
 // selected, whether or not the cursor has reached it.
 pub fn Session.select(edit self, names: [Name]) {
-  claim if fails { identical(self, old self) }
-  claim @position == old @position and @has_choices_of(old self)
+  claim if fails { identical(self, old self) } else { @is_after_select(old self, names) }
   claim (fails :not_a_match) == any name in names { not has_name(@results.hits, name) }
   claim if fails {
     fails :not_a_match
@@ -160,13 +189,7 @@ pub fn Session.select(edit self, names: [Name]) {
       ) > 256
   }
 
-  // It adds just these names, and keeps the controls only if none of them is new.
-  claim if succeeds {
-    every name: Name {
-      has_name(@examples, name) == (has_name(old @examples, name) or names.has(name))
-    }
-  }
-
+  // It keeps the controls only if none of the names is new.
   claim if every name in names { has_name(old @examples, name) } {
     succeeds and identical(self, old self)
   } else {
@@ -194,13 +217,10 @@ pub fn Session.select(edit self, names: [Name]) {
 
 pub fn Session.drop(edit self, name: Name) {
   claim succeeds == has_name(old @examples, name)
-  claim if fails { identical(self, old self) }
+  claim if fails { identical(self, old self) } else { @is_after_drop(old self, name) }
   claim if succeeds {
     @examples == (old @examples).filter(example => example.melody.name != name)
-      and @position == old @position
       and @controls is none
-      and identical(@exclusions, old @exclusions)
-      and are_pins_without(old @pins, name, @pins)
   }
 
   if not @examples.any(example => example.melody.name == name) { fail Rejection.not_selected }
@@ -233,7 +253,7 @@ fn names_ruled_out(hits: [Hit], exclusions: Exclusions) -> Set<Name> {
 // Returns this session with new controls for all of its examples.
 pub fn Session.with_controls(self, likeness: Likeness) -> Session {
   claim if succeeds {
-    result.controls is some(chosen) and chosen.likeness == likeness
+    result.has_search_of(self) and result.is_after_controls(self, likeness)
   }
 
   // It refuses only if there are no examples, or its choices leave no way to give each a different
@@ -248,14 +268,6 @@ pub fn Session.with_controls(self, likeness: Likeness) -> Session {
         melodies,
       ) or any melody in melodies { @exclusions.rule_out(melody.notes) }
     }
-  }
-
-  // Nothing else changes.
-  claim if succeeds {
-    result.has_search_of(self)
-      and result.position == @position
-      and result.examples == @examples
-      and result.has_choices_of(self)
   }
 
   if @examples.is_empty() { fail Rejection.no_examples }
