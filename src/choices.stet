@@ -71,7 +71,7 @@ pub fn Session.unavoid(edit self, set: Name) {
 
 fn Session.exclude(edit self, take wider: Exclusions) {
   proved require every name, vetoed in wider.vetoes {
-    vetoed.melody.name == name and has_melody(@results.value, vetoed.melody)
+    vetoed.melody.name == name and @results.has_searched(vetoed.melody.value)
   }
 
   claim if fails {
@@ -105,7 +105,7 @@ pub fn Session.pin(edit self, example: Name, name: Name) {
   if @pins.get(example)?.melody.name == name { return }
 
   [control] = @melodies_named([name]) else panic("a version has no name twice")
-  prove has_melody(@results.value, control) and control.name == name
+  prove @results.has_searched(control.value) and control.name == name
   prove every other in @results.others { other.name != name or other == control }
   if @results.hits.any(hit => hit.melody.name == name) { fail Rejection.has_phrase }
   prove @results.others.has(control)
@@ -145,14 +145,14 @@ fn Session.melodies_named(self, names: [Name]) -> List<Frozen<Melody>> {
   } else {
     any name in names {
       every melody: Frozen<Melody> {
-        melody.name != name or not has_melody(@results.value, melody)
+        melody.name != name or not @results.has_searched(melody.value)
       }
     }
   }
 
   claim if succeeds {
     every melody: Frozen<Melody> {
-      result.has(melody) == (has_melody(@results.value, melody) and names.has(melody.name))
+      result.has(melody) == (@results.has_searched(melody.value) and names.has(melody.name))
     }
   }
 
@@ -162,7 +162,7 @@ fn Session.melodies_named(self, names: [Name]) -> List<Frozen<Melody>> {
   others = @results.others.filter(other => wanted.has(other.name))
   melodies = hits + others
   prove every melody: Frozen<Melody> {
-    melodies.has(melody) == (has_melody(@results.value, melody) and names.has(melody.name))
+    melodies.has(melody) == (@results.has_searched(melody.value) and names.has(melody.name))
   }
 
   found = Set.of(melodies.map(melody => melody.name))

@@ -10,7 +10,7 @@ pub fn Session.retried(self, query: Query, melodies: [Frozen<Melody>]) -> Sessio
   claim result.query == query and result.is_retry_of(self)
   claim result.results.value == search.search(Pattern(query), melodies)
   claim every melody: Melody {
-    result.has_searched(melody) == any given in melodies { given.value == melody }
+    result.results.has_searched(melody) == any given in melodies { given.value == melody }
   }
 
   claim if has_distinct_names(melodies) { has_distinct_names(result.results.others) }
@@ -115,7 +115,7 @@ fn Session.inherit_controls(edit self, earlier: Session) {
 // that each of these is still the one melody of its name.
 fn Session.check_version_has(self, carried: [Fingerprinted]) {
   claim every one in carried {
-    has_melody(@results.value, one.melody)
+    @results.has_searched(one.melody.value)
       and every other in @results.others { other.name != one.melody.name or other == one.melody }
   }
 

@@ -24,6 +24,12 @@ pub spec fn is_distance(pattern: Pattern, notes: [Note], distance: Int) -> Bool 
     and not needs_at_least(pattern, notes, distance + 1)
 }
 
+// Whether this is one of the melodies that were divided, whichever side it's on.
+pub spec fn Results.has_searched(self, melody: Melody) -> Bool {
+  (any hit in @hits { hit.melody.value == melody })
+    or any other in @others { other.value == melody }
+}
+
 pub fn search(pattern: Pattern, melodies: [Frozen<Melody>]) -> Results {
   claim result.pattern == pattern
   claim result.hits.size + result.others.size == melodies.size

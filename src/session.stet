@@ -41,7 +41,7 @@ pub type Session {
   claim every example in @examples { not @exclusions.rule_out(example.melody.notes) }
   claim @exclusions.vetoes.size <= 500 and @exclusions.avoided.size <= 50
   claim every name, vetoed in @exclusions.vetoes {
-    vetoed.melody.name == name and has_melody(@results.value, vetoed.melody)
+    vetoed.melody.name == name and @results.has_searched(vetoed.melody.value)
   }
   claim are_pins_among(@pins, @results.others)
   claim every example, pin in @pins {
@@ -67,17 +67,10 @@ pub spec fn Session.has_choices_of(self, other: Session) -> Bool {
 // session's version, and no two of the candidates have one name.
 pub spec fn Session.is_search_of(self, corpus: Corpus) -> Bool {
   @version <= corpus.version
-    and every melody: Melody { corpus.has(@version, melody) == @has_searched(melody) }
+    and every melody: Melody {
+      corpus.has(@version, melody) == @results.has_searched(melody)
+    }
     and (not corpus.is_valid() or has_distinct_names(@results.others))
-}
-
-pub spec fn Session.has_searched(self, melody: Melody) -> Bool {
-  (any hit in @results.hits { hit.melody.value == melody })
-    or any other in @results.others { other.value == melody }
-}
-
-pub spec fn has_melody(results: Results, melody: Frozen<Melody>) -> Bool {
-  results.others.has(melody) or any hit in results.hits { hit.melody == melody }
 }
 
 pub spec fn has_name(hits: [Hit], name: Name) -> Bool {
@@ -152,7 +145,7 @@ pub fn Session.new(query: Query, version: Version, melodies: [Frozen<Melody>]) -
   claim result.query == query and result.version == version
   claim result.results.value == search.search(Pattern(query), melodies)
   claim every melody: Melody {
-    result.has_searched(melody) == any given in melodies { given.value == melody }
+    result.results.has_searched(melody) == any given in melodies { given.value == melody }
   }
 
   claim if has_distinct_names(melodies) { has_distinct_names(result.results.others) }
