@@ -23,6 +23,18 @@ fn is_name(text: Str) -> Bool {
     and text.bytes.all(c => c is 'a'..='z' | 'A'..='Z' | '0'..='9' | '-' | '_' | '.' | '/')
 }
 
+// This is for a `require`, which runs, and so can't call a spec function.
+pub fn are_named_apart(melodies: [Frozen<Melody>]) -> Bool {
+  claim result == has_distinct_names(melodies)
+
+  var seen = Set<Name>()
+  for melody in melodies {
+    if not seen.add(melody.name) { return false }
+  }
+
+  true
+}
+
 pub spec fn has_distinct_names(melodies: [Frozen<Melody>]) -> Bool {
   every i in 0..melodies.size {
     every j in 0..i { melodies[i].name != melodies[j].name }

@@ -2,7 +2,7 @@
 part proofs/pinning
 
 import ./controls { are_controls, has_no_controls, Likeness, max_examples, NoControls, profile_of }
-import ./melody { has_distinct_names, Melody, Name }
+import ./melody { are_named_apart, has_distinct_names, Melody, Name }
 import ./tune {
   are_copies, copying_is_mutual, Fingerprinted, has_distinct_tunes, is_first_copy, TuneSet,
 }
@@ -17,43 +17,19 @@ pub fn choose(
   candidates: [Frozen<Melody>],
   likeness: Likeness,
 ) -> List<Frozen<Melody>> {
-  require examples.size <= max_examples
-  require every i in 0..examples.size {
-    every j in 0..i { examples[i].name != examples[j].name }
-  }
-
-  proved require are_pins_among(pins, candidates)
-  proved require every name, _ in pins {
-    any example in examples { example.name == name }
-  }
-
+  require examples.size <= max_examples, are_named_apart(examples)
+  proved require are_pins_for(pins, examples), are_pins_among(pins, candidates)
   claim if succeeds {
     are_pinned_controls(examples, pins, candidates, likeness, result)
-  }
-
-  claim if succeeds {
-    every i, control in result {
-      pins.has(examples[i].name) or is_first_copy(candidates, control)
-    }
-  }
-
-  claim if fails and has_distinct_names(candidates) {
-    every controls: List<Frozen<Melody>> {
-      not are_pinned_controls(examples, pins, candidates, likeness, controls)
-    }
+      and are_first_copies_or_pins(examples, pins, candidates, result)
+  } else if has_distinct_names(candidates) {
+    has_no_pinned_controls(examples, pins, candidates, likeness)
   }
 
   free = TuneSet(pins.values()).leave_out_of(candidates)
   unpinned = examples.filter(example => not pins.has(example.name))
   chosen = controls.choose(unpinned, free, likeness) catch left {
-    prove if has_distinct_names(candidates) {
-      every controls: List<Frozen<Melody>> {
-        not are_pinned_controls(examples, pins, candidates, likeness, controls)
-      }
-    } by {
-      no_way_round_pins(examples, pins, candidates, unpinned, free, likeness)
-    }
-
+    proof no_way_round_pins(examples, pins, candidates, unpinned, free, likeness)
     fail refusal(examples, pins, likeness, left.examples)
   }
 
@@ -96,6 +72,13 @@ fn position(examples: [Frozen<Melody>], example: Frozen<Melody>) -> Size {
 
 // ## What the claims mean
 
+// Each pin belongs to one of these examples.
+spec fn are_pins_for(pins: Pins, examples: [Frozen<Melody>]) -> Bool {
+  every name, _ in pins {
+    any example in examples { example.name == name }
+  }
+}
+
 // Each pin is the one candidate of its name, and no two are the same tune.
 pub spec fn are_pins_among(pins: Pins, candidates: [Frozen<Melody>]) -> Bool {
   every example, pin in pins {
@@ -119,6 +102,29 @@ pub spec fn are_pinned_controls(
 ) -> Bool {
   are_controls(examples, candidates, likeness, controls) and every i, example in examples {
     if pins.get(example.name) is some(pin) { controls[i] == pin.melody }
+  }
+}
+
+pub spec fn has_no_pinned_controls(
+  examples: [Frozen<Melody>],
+  pins: Pins,
+  candidates: [Frozen<Melody>],
+  likeness: Likeness,
+) -> Bool {
+  every controls: List<Frozen<Melody>> {
+    not are_pinned_controls(examples, pins, candidates, likeness, controls)
+  }
+}
+
+// Each control that isn't pinned goes by its tune's first name among the candidates.
+pub spec fn are_first_copies_or_pins(
+  examples: [Frozen<Melody>],
+  pins: Pins,
+  candidates: [Frozen<Melody>],
+  controls: [Frozen<Melody>],
+) -> Bool {
+  controls.size == examples.size and every i, control in controls {
+    pins.has(examples[i].name) or is_first_copy(candidates, control)
   }
 }
 

@@ -59,23 +59,18 @@ proof fn no_way_round_pins(
   free: [Frozen<Melody>],
   likeness: Likeness,
 ) {
-  require is_remainder(examples, pins, candidates, unpinned, free)
-  require every name, _ in pins {
-    any example in examples { example.name == name }
-  }
+  require is_remainder(examples, pins, candidates, unpinned, free), are_pins_for(pins, examples)
 
-  require has_no_controls(unpinned, free, likeness)
-
-  claim every controls: List<Frozen<Melody>> {
-    not are_pinned_controls(examples, pins, candidates, likeness, controls)
+  claim if has_no_controls(unpinned, free, likeness) {
+    has_no_pinned_controls(examples, pins, candidates, likeness)
   }
 
   prove every controls: List<Frozen<Melody>> {
-    not are_pinned_controls(examples, pins, candidates, likeness, controls)
-  } by {
     if are_pinned_controls(examples, pins, candidates, likeness, controls) {
-      the_unpinned_are_served(examples, pins, candidates, unpinned, free, likeness, controls)
+      not has_no_controls(unpinned, free, likeness)
     }
+  } by {
+    the_unpinned_are_served(examples, pins, candidates, unpinned, free, likeness, controls)
   }
 }
 
@@ -88,11 +83,7 @@ proof fn the_unpinned_are_served(
   likeness: Likeness,
   controls: List<Frozen<Melody>>,
 ) {
-  require is_remainder(examples, pins, candidates, unpinned, free)
-  require every name, _ in pins {
-    any example in examples { example.name == name }
-  }
-
+  require is_remainder(examples, pins, candidates, unpinned, free), are_pins_for(pins, examples)
   require are_pinned_controls(examples, pins, candidates, likeness, controls)
 
   claim not has_no_controls(unpinned, free, likeness)
