@@ -1,5 +1,5 @@
 // The tunes that a session has ruled out.
-import ./melody { Name, Note, Notes }
+import ./melody { Melody, Name, Note, Notes }
 import ./tune { are_copies, Fingerprinted, TuneSet }
 
 pub const max_vetoes = 500
@@ -27,4 +27,9 @@ pub spec fn Exclusions.rule_out(self, notes: [Note]) -> Bool {
     or any _, members in @avoided {
       any member in members { are_copies(member.melody.notes, notes) }
     }
+}
+
+// Those of these melodies that aren't ruled out.
+pub spec fn Exclusions.spared(self, melodies: [Frozen<Melody>]) -> [Frozen<Melody>] {
+  melodies.filter(melody => not @rule_out(melody.notes))
 }

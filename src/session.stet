@@ -8,13 +8,14 @@ import ./exclusions { Exclusions, max_avoided_sets, max_vetoes, RuledOut }
 import ./matching { lacks_phrase }
 import ./melody { has_distinct_names, Melody, Name }
 import ./pattern { Pattern, Query }
-import ./pinning { are_pinned_controls, are_pins_among, are_pins_without, Pins }
+import ./pinning {
+  are_first_copies_or_pins, are_pinned_controls, are_pins_among, are_pins_without,
+  has_no_pinned_controls, Pins,
+}
 import ./rejection { Rejection }
 import ./search { Hit, is_distance, Results }
 import ./sets { Member, Pairing, StimulusSet }
-import ./tune {
-  are_copies, copying_is_mutual, Fingerprinted, has_distinct_tunes, is_first_copy, TuneSet,
-}
+import ./tune { are_copies, copying_is_mutual, Fingerprinted, TuneSet }
 
 // There's a melody for each example, in the same order.
 pub data Controls { likeness: Likeness, melodies: List<Frozen<Melody>> }
@@ -48,8 +49,17 @@ pub type Session {
     has_name(@examples, example) and not @exclusions.rule_out(pin.melody.notes)
   }
   claim if @controls is some(chosen) {
-    are_controls_for(@examples, @results.value, chosen)
-      and follows_choices(@examples, @results.value, @exclusions, @pins, chosen)
+    are_pinned_controls(
+      melodies_of(@examples),
+      @pins,
+      @results.others,
+      chosen.likeness,
+      chosen.melodies,
+    )
+      and are_first_copies_or_pins(melodies_of(@examples), @pins, @results.others, chosen.melodies)
+      and every control in chosen.melodies {
+        lacks_phrase(@results.pattern, control.notes) and not @exclusions.rule_out(control.notes)
+      }
   }
   claim every method { @has_search_of(old self) }
 
@@ -77,35 +87,7 @@ pub spec fn has_name(hits: [Hit], name: Name) -> Bool {
   any hit in hits { hit.melody.name == name }
 }
 
-// Each example has a tune of its own as its control, which is like it and lacks the phrase.
-pub spec fn are_controls_for(examples: [Hit], results: Results, chosen: Controls) -> Bool {
-  chosen.melodies.size == examples.size
-    and has_distinct_names(chosen.melodies)
-    and has_distinct_tunes(chosen.melodies)
-    and every i, control in chosen.melodies {
-      results.others.has(control)
-        and lacks_phrase(results.pattern, control.notes)
-        and chosen.likeness.allows(profile_of(examples[i].melody.value), profile_of(control.value))
-    }
-}
-
-// No control is ruled out. Each is its example's pin, or else goes by its tune's first name.
-pub spec fn follows_choices(
-  examples: [Hit],
-  results: Results,
-  exclusions: Exclusions,
-  pins: Pins,
-  chosen: Controls,
-) -> Bool {
-  chosen.melodies.size == examples.size and every i, control in chosen.melodies {
-    not exclusions.rule_out(control.notes)
-      and if pins.get(examples[i].melody.name) is some(pin) {
-        control == pin.melody
-      } else {
-        is_first_copy(results.others, control)
-      }
-  }
-}
+spec fn melodies_of(hits: [Hit]) -> [Frozen<Melody>] { hits.map(hit => hit.melody) }
 
 // Each of these four is a command's effect. choices.stet has those of the choices.
 
@@ -252,15 +234,13 @@ pub fn Session.with_controls(self, likeness: Likeness) -> Session {
   // It refuses only if there are no examples, or its choices leave no way to give each a different
   // tune. `is_search_of` shows that the candidates' names are distinct.
   claim if fails and has_distinct_names(@results.others) {
-    @examples.is_empty() or every melodies: List<Frozen<Melody>> {
-      not are_pinned_controls(
-        @examples.map(it => it.melody),
+    @examples.is_empty()
+      or has_no_pinned_controls(
+        melodies_of(@examples),
         @pins,
-        @results.others,
+        @exclusions.spared(@results.others),
         likeness,
-        melodies,
-      ) or any melody in melodies { @exclusions.rule_out(melody.notes) }
-    }
+      )
   }
 
   if @examples.is_empty() { fail Rejection.no_examples }
