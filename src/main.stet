@@ -7,6 +7,7 @@ import system
 import tasks
 import server/listener
 import server/saved_state
+import ./parting
 import ./state { database }
 import ./talk
 
@@ -22,7 +23,7 @@ fn serve(address: net.Address) {
     talk.options,
     port => Console.line("listening on {address.line_with_port(port)}"),
     connection => talk.handle_connection(edit connection),
-    talk.send_goodbye,
+    parting.send_goodbye,
   )
   if not has_listened { tasks.quit(1) }
 }

@@ -3,25 +3,43 @@
 import net
 import tasks
 import server/listener
+import ./rejection { Rejection }
+import ./replies
 
-// Sends `last_words`, and returns once the client's system has all that was sent. It gives up if
-// the client leaves, or takes nothing for `max_pause`, or the server is stopping.
-pub fn hang_up(socket: net.Conn, last_words: [u8], max_pause: Duration) {
+// Sessions end with their connection, and choosing examples takes a while.
+pub const max_pause = 2h
+
+// The listener calls this when it's the one that ends a connection.
+pub fn send_goodbye(socket: net.Conn, reason: listener.EndReason) {
+  match reason {
+    :full => _ = Net.write(socket, "{replies.rejected(:full)}\n")
+    :too_long => hang_up(socket, :line_too_long)
+    :idle => hang_up(socket, :idle)
+    :stopped(:memory) => hang_up(socket, :out_of_memory)
+    :draining | :stopped(_) | :closed | :aborted => {}
+  }
+}
+
+// Sends the reason, if there is one, and returns once the client's system has all that was sent. It
+// gives up if the client leaves, or takes nothing for `max_pause`, or the server is stopping.
+pub fn hang_up(socket: net.Conn, reason: Rejection?) {
+  last_words = reason.map(it => "{replies.rejected(it)}\n") else ""
+
   // This doesn't wait, so it works even if a shutdown has canceled the task.
   :sent(count) = Net.write_some(socket, last_words) else return
-  rest = last_words[count..]
+  rest = last_words.bytes[count..]
   tasks.cancel_when(
     () => {
       :sent = tasks.idle_write_timeout(max_pause, () => Net.write(socket, rest)) else return
       Net.shutdown(socket)
-      wait_until_received(socket, max_pause)
+      wait_until_received(socket)
     },
     () => discard_input(socket),
   )
 }
 
 // The system has no way to announce this, so it's polled, quickly at first.
-fn wait_until_received(socket: net.Conn, max_pause: Duration) {
+fn wait_until_received(socket: net.Conn) {
   var in_transit = Net.unacked_bytes(socket), last_progress = Clock.monotonic()
   while in_transit > 0 and Net.peek(socket) is not :broken and not listener.is_draining() {
     pause = Clock.monotonic() - last_progress
