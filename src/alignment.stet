@@ -1,11 +1,11 @@
 // Spells a match out note by note.
-import ./matching { altered_after_first, altered_count, is_match, Pair }
+import ./matching { altered_after_first, altered_count, is_match, Link }
 import ./melody { Note }
 import ./pattern { Pattern }
 
 pub type Step =
-  | same(Pair)
-  | changed(Pair)
+  | same(Link)
+  | changed(Link)
   | missing(phrase: Size)  // The passage has nothing for this note of the phrase.
   | extra(melody: Size)    // The phrase has nothing for this note of the passage.
 
@@ -15,10 +15,10 @@ pub data Alignment { start: Size, end: Size, steps: List<Step> }
 // The distance isn't stored anywhere, so it can't differ from the cost of the steps.
 pub fn Alignment.distance(self) -> Size { @steps.count(step => step is not :same(_)) }
 
-pub fn align(pattern: Pattern, notes: [Note], kept: [Pair]) -> Alignment {
+pub fn align(pattern: Pattern, notes: [Note], kept: [Link]) -> Alignment {
   proved require is_match(pattern, notes, kept)
   claim result.distance() == altered_count(pattern.size(), kept)
-  claim is_alignment(pattern, notes, result) and kept_pairs(result.steps) == kept
+  claim is_alignment(pattern, notes, result) and kept_links(result.steps) == kept
 
   // The phrase may hang over either end of the melody.
   (first, last) = (kept[0], kept[kept.size - 1])
@@ -26,12 +26,12 @@ pub fn align(pattern: Pattern, notes: [Note], kept: [Pair]) -> Alignment {
   start = max(first.melody - first.phrase, 0)
   end = min(last.melody + pattern.size() - last.phrase, notes.size)
 
-  var steps = List<Step>(), next = Pair { phrase: overhang, melody: start }
-  add_altered(edit steps, start, Pair { phrase: 0, melody: start }, next)
-  for i, pair in kept {
-    invariant covers(steps, start, next.phrase, next.melody) and kept_pairs(steps) == kept[..i]
+  var steps = List<Step>(), next = Link { phrase: overhang, melody: start }
+  add_altered(edit steps, start, Link { phrase: 0, melody: start }, next)
+  for i, link in kept {
+    invariant covers(steps, start, next.phrase, next.melody) and kept_links(steps) == kept[..i]
     invariant if i == 0 {
-      next == Pair { phrase: overhang, melody: start } and cost(steps) == overhang
+      next == Link { phrase: overhang, melody: start } and cost(steps) == overhang
     } else {
       next.phrase == kept[i - 1].phrase + 1
         and next.melody == kept[i - 1].melody + 1
@@ -40,27 +40,27 @@ pub fn align(pattern: Pattern, notes: [Note], kept: [Pair]) -> Alignment {
           == altered_count(pattern.size(), kept)
     }
 
-    add_altered(edit steps, start, next, pair)
-    steps.push(:same(pair))
-    next = Pair { phrase: pair.phrase + 1, melody: pair.melody + 1 }
+    add_altered(edit steps, start, next, link)
+    steps.push(:same(link))
+    next = Link { phrase: link.phrase + 1, melody: link.melody + 1 }
   }
 
-  add_altered(edit steps, start, next, Pair { phrase: pattern.size(), melody: end })
+  add_altered(edit steps, start, next, Link { phrase: pattern.size(), melody: end })
   Alignment { start, end, steps }
 }
 
 // Adds a step for each note from `from` up to but not including `to`.
-fn add_altered(edit steps: List<Step>, start: Size, from: Pair, to: Pair) {
+fn add_altered(edit steps: List<Step>, start: Size, from: Link, to: Link) {
   proved require from.phrase <= to.phrase and start <= from.melody <= to.melody
   proved require covers(steps, start, from.phrase, from.melody)
-  claim covers(steps, start, to.phrase, to.melody) and kept_pairs(steps) == kept_pairs(old steps)
+  claim covers(steps, start, to.phrase, to.melody) and kept_links(steps) == kept_links(old steps)
   claim cost(steps) == cost(old steps) + max(to.phrase - from.phrase, to.melody - from.melody)
 
   var at = from
   while at != to {
     invariant from.phrase <= at.phrase <= to.phrase and from.melody <= at.melody <= to.melody
     invariant covers(steps, start, at.phrase, at.melody)
-      and kept_pairs(steps) == kept_pairs(old steps)
+      and kept_links(steps) == kept_links(old steps)
     invariant cost(steps) + max(to.phrase - at.phrase, to.melody - at.melody)
       == cost(old steps) + max(to.phrase - from.phrase, to.melody - from.melody)
 
@@ -72,7 +72,7 @@ fn add_altered(edit steps: List<Step>, start: Size, from: Pair, to: Pair) {
       at.melody += 1
     } else {
       steps.push(:changed(at))
-      at = Pair { phrase: at.phrase + 1, melody: at.melody + 1 }
+      at = Link { phrase: at.phrase + 1, melody: at.melody + 1 }
     }
   }
 }
@@ -84,13 +84,13 @@ fn add_altered(edit steps: List<Step>, start: Size, from: Pair, to: Pair) {
 pub spec fn is_alignment(pattern: Pattern, notes: [Note], alignment: Alignment) -> Bool {
   alignment.start < alignment.end <= notes.size
     and covers(alignment.steps, alignment.start, pattern.motions.size, alignment.end)
-    and is_match(pattern, notes, kept_pairs(alignment.steps))
+    and is_match(pattern, notes, kept_links(alignment.steps))
 }
 
 spec fn cost(steps: [Step]) -> Int { steps.count(step => step is not :same(_)) }
 
-pub spec fn kept_pairs(steps: [Step]) -> [Pair] {
-  steps.flat_map(step => if step is :same(pair) { [pair] } else { [] })
+pub spec fn kept_links(steps: [Step]) -> [Link] {
+  steps.flat_map(step => if step is :same(link) { [link] } else { [] })
 }
 
 // Whether the steps name the phrase's notes in `0..phrase_end`, and the melody's in
@@ -99,8 +99,8 @@ pub spec fn covers(steps: [Step], start: Int, phrase_end: Int, melody_end: Int) 
   last = steps.last() else return phrase_end == 0 and melody_end == start
   earlier = steps[..steps.size - 1]
   match last {
-    :same(pair) | :changed(pair) => pair.phrase == phrase_end - 1
-      and pair.melody == melody_end - 1
+    :same(link) | :changed(link) => link.phrase == phrase_end - 1
+      and link.melody == melody_end - 1
       and covers(earlier, start, phrase_end - 1, melody_end - 1)
     :missing(at) => at == phrase_end - 1 and covers(earlier, start, phrase_end - 1, melody_end)
     :extra(at) => at == melody_end - 1 and covers(earlier, start, phrase_end, melody_end - 1)

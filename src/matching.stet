@@ -1,6 +1,6 @@
 // Finds the passage of a melody that's closest to a phrase.
 //
-// A match pairs some of the phrase's notes with some of the melody's, in order. These are the kept
+// A match links some of the phrase's notes to some of the melody's, in order. These are the kept
 // notes, and from each to the next, the phrase's motion has to agree with the melody's. The
 // rest are altered. Since a motion reaches over the altered notes, one wrong note counts just once.
 part proofs/matching
@@ -10,15 +10,15 @@ import ./melody { Note }
 import ./pattern { agree, is_same_contour, max_tolerance, motion, Pattern, Query, Tolerance }
 
 // A note of the phrase and a note of the melody, by their positions from 0.
-pub data Pair { phrase: Size, melody: Size }
+pub data Link { phrase: Size, melody: Size }
 
 // ## What a match is
 
-pub spec fn is_inside(pattern: Pattern, notes: [Note], pair: Pair) -> Bool {
-  pair.phrase < pattern.motions.size and pair.melody < notes.size
+pub spec fn is_inside(pattern: Pattern, notes: [Note], link: Link) -> Bool {
+  link.phrase < pattern.motions.size and link.melody < notes.size
 }
 
-pub spec fn can_follow(pattern: Pattern, notes: [Note], from: Pair, to: Pair) -> Bool {
+pub spec fn can_follow(pattern: Pattern, notes: [Note], from: Link, to: Link) -> Bool {
   from.phrase < to.phrase
     and from.melody < to.melody
     and is_inside(pattern, notes, to)
@@ -28,20 +28,20 @@ pub spec fn can_follow(pattern: Pattern, notes: [Note], from: Pair, to: Pair) ->
     )
 }
 
-pub spec fn is_match(pattern: Pattern, notes: [Note], kept: [Pair]) -> Bool {
+pub spec fn is_match(pattern: Pattern, notes: [Note], kept: [Link]) -> Bool {
   kept.size > 0
-    and (every pair in kept { is_inside(pattern, notes, pair) })
+    and (every link in kept { is_inside(pattern, notes, link) })
     and every i in 1..kept.size { can_follow(pattern, notes, kept[i - 1], kept[i]) }
 }
 
-// The notes between two kept pairs are changed as far as both sides have them, and the remainder
+// The notes between two kept links are changed as far as both sides have them, and the remainder
 // are missing or extra.
-pub spec fn altered_between(from: Pair, to: Pair) -> Int {
+pub spec fn altered_between(from: Link, to: Link) -> Int {
   max(to.phrase - from.phrase, to.melody - from.melody) - 1
 }
 
 // How many notes are altered after the first kept one, in a phrase of `size` notes.
-pub spec fn altered_after_first(size: Int, kept: [Pair]) -> Int {
+pub spec fn altered_after_first(size: Int, kept: [Link]) -> Int {
   match kept {
     [] => 0
     [last] => size - 1 - last.phrase
@@ -49,13 +49,13 @@ pub spec fn altered_after_first(size: Int, kept: [Pair]) -> Int {
   }
 }
 
-pub spec fn altered_count(size: Int, kept: [Pair]) -> Int {
+pub spec fn altered_count(size: Int, kept: [Link]) -> Int {
   if kept.size == 0 { size } else { kept[0].phrase + altered_after_first(size, kept) }
 }
 
 // Whether every way of matching the phrase to the melody alters at least `count` notes.
 pub spec fn needs_at_least(pattern: Pattern, notes: [Note], count: Int) -> Bool {
-  every kept: List<Pair> {
+  every kept: List<Link> {
     if is_match(pattern, notes, kept) { altered_count(pattern.motions.size, kept) >= count }
   }
 }
@@ -70,7 +70,7 @@ pub proof fn leaps_are_ignored(
   other: Query,
   notes: [Note],
   others: [Note],
-  kept: [Pair],
+  kept: [Link],
 ) {
   require query.mode == :contour and other.mode == :contour
   require is_same_contour(query.phrase, other.phrase) and is_same_contour(notes, others)
@@ -84,9 +84,9 @@ pub proof fn leaps_are_ignored(
 // can be kept with that one, with at most `cost` notes altered before them.
 type Grid = List<NoteSets>
 
-// Returns the kept pairs of the match that alters the fewest notes, or none if that's over the
+// Returns the kept links of the match that alters the fewest notes, or none if that's over the
 // tolerance. Of equally close ones, it's the one whose last kept note comes first in the melody.
-pub fn closest_match(matcher: Matcher, notes: [Note]) -> List<Pair>? {
+pub fn closest_match(matcher: Matcher, notes: [Note]) -> List<Link>? {
   spec pattern = matcher.pattern
   claim if result is none { lacks_phrase(pattern, notes) }
   claim if result is some(kept) {
@@ -121,7 +121,7 @@ fn next_sets(matcher: Matcher, notes: [Note], grid: [NoteSets]) -> NoteSets {
   claim every cost in 0..pattern.tolerance + 1 {
     every row in 0..pattern.motions.size {
       has_bit(result[cost], row)
-        == can_reach(pattern, notes, grid, Pair { phrase: row, melody: grid.size }, cost)
+        == can_reach(pattern, notes, grid, Link { phrase: row, melody: grid.size }, cost)
     }
   }
 
@@ -132,14 +132,14 @@ fn next_sets(matcher: Matcher, notes: [Note], grid: [NoteSets]) -> NoteSets {
     invariant every cost in 0..tolerance + 1 {
       every row in 0..pattern.motions.size {
         has_bit(sets[cost], row)
-          == (row <= cost or any from: Pair {
+          == (row <= cost or any from: Link {
             from.melody >= grid.size - gap
               and leads_to(
                 pattern,
                 notes,
                 grid,
                 from,
-                Pair { phrase: row, melody: grid.size },
+                Link { phrase: row, melody: grid.size },
                 cost,
               )
           })
@@ -148,17 +148,17 @@ fn next_sets(matcher: Matcher, notes: [Note], grid: [NoteSets]) -> NoteSets {
 
     earlier = grid.size - gap - 1
     arrivals = matcher.arrivals(motion(mode, notes, earlier, grid.size))
-    proof bits_follow_the_pairs(pattern, notes, grid, gap, arrivals)
+    proof bits_follow_the_links(pattern, notes, grid, gap, arrivals)
     add_followers(edit sets, grid[earlier], arrivals, gap, tolerance)
   }
 
   sets
 }
 
-// Any pair can be the first that's kept, if the phrase's earlier notes are all altered.
+// Any link can be the first that's kept, if the phrase's earlier notes are all altered.
 const openings: NoteSets = [0x1, 0x3, 0x7, 0xf, 0x1f, 0x3f, 0x7f, 0xff, 0x1ff]
 
-// Adds the pairs that can follow those of an earlier note, over `melody_gap` notes of the melody.
+// Adds the links that can follow those of an earlier note, over `melody_gap` notes of the melody.
 // A shift moves each of the phrase's notes on past a gap, and `arrivals` keeps those that agree.
 fn add_followers(
   edit sets: NoteSets,
@@ -177,13 +177,13 @@ fn add_followers(
   }
 }
 
-inline fn has_pair(grid: [NoteSets], pair: Pair, cost: Int) -> Bool {
-  cost >= 0 and (grid[pair.melody][cost] >> pair.phrase) & 1 == 1
+inline fn has_link(grid: [NoteSets], link: Link, cost: Int) -> Bool {
+  cost >= 0 and (grid[link.melody][cost] >> link.phrase) & 1 == 1
 }
 
-// Returns the last kept pair of the closest match and the number of notes that it alters, or else
+// Returns the last kept link of the closest match and the number of notes that it alters, or else
 // none and one more than the tolerance.
-fn best_ending(pattern: Pattern, notes: [Note], grid: [NoteSets]) -> (Pair?, Int) {
+fn best_ending(pattern: Pattern, notes: [Note], grid: [NoteSets]) -> (Link?, Int) {
   proved require grid.size == notes.size
   claim endings_cost_at_least(pattern, notes, grid, result.1)
   claim if result.0 is some(last) {
@@ -195,8 +195,8 @@ fn best_ending(pattern: Pattern, notes: [Note], grid: [NoteSets]) -> (Pair?, Int
   for total in 0..pattern.tolerance + 1 {
     for at in 0..notes.size {
       for cost in 0..total + 1 {
-        last = Pair { phrase: pattern.size() - 1 - (total - cost), melody: at }
-        if has_pair(grid, last, cost) { return (last, total) }
+        last = Link { phrase: pattern.size() - 1 - (total - cost), melody: at }
+        if has_link(grid, last, cost) { return (last, total) }
       }
     }
   }
@@ -208,14 +208,14 @@ fn trace_back(
   pattern: Pattern,
   notes: [Note],
   grid: [NoteSets],
-  last: Pair,
+  last: Link,
   total: Int,
-) -> List<Pair> {
+) -> List<Link> {
   proved require is_filled(pattern, notes, grid)
   proved require total <= pattern.tolerance and is_ending(pattern, notes, grid, last, total)
   claim is_match(pattern, notes, result) and altered_count(pattern.size(), result) <= total
 
-  var kept: List<Pair> = [last], cost = total - (pattern.size() - 1 - last.phrase)
+  var kept: List<Link> = [last], cost = total - (pattern.size() - 1 - last.phrase)
   while kept[0].phrase > cost {
     invariant is_match(pattern, notes, kept) and cost <= total and is_in(grid, kept[0], cost)
     invariant cost + altered_after_first(pattern.size(), kept) == total
@@ -228,29 +228,29 @@ fn trace_back(
   kept
 }
 
-// Returns a pair that put `to` in the grid, and that pair's cost.
+// Returns a link that put `to` in the grid, and that link's cost.
 fn step_back(
   pattern: Pattern,
   notes: [Note],
   grid: [NoteSets],
-  to: Pair,
+  to: Link,
   cost: Tolerance,
-) -> (Pair, Int) {
+) -> (Link, Int) {
   proved require grid.size == notes.size and is_inside(pattern, notes, to)
-  proved require any from: Pair { leads_to(pattern, notes, grid, from, to, cost) }
+  proved require any from: Link { leads_to(pattern, notes, grid, from, to, cost) }
   claim leads_to(pattern, notes, grid, result.0, to, cost)
     and result.1 == cost - altered_between(result.0, to)
   claim never panics
 
   for phrase in max(to.phrase - cost - 1, 0)..to.phrase {
-    invariant every from: Pair {
+    invariant every from: Link {
       from.phrase >= phrase or not leads_to(pattern, notes, grid, from, to, cost)
     }
 
     for melody in max(to.melody - cost - 1, 0)..to.melody {
-      from = Pair { phrase, melody }
+      from = Link { phrase, melody }
       from_cost = cost + 1 - max(to.phrase - phrase, to.melody - melody)
-      if has_pair(grid, from, from_cost)
+      if has_link(grid, from, from_cost)
           and agree(
             motion(pattern.mode, notes, melody, to.melody),
             pattern.motions[phrase][to.phrase],
@@ -260,5 +260,5 @@ fn step_back(
     }
   }
 
-  panic("a pair in the grid starts a match or follows another")
+  panic("a link in the grid starts a match or follows another")
 }

@@ -7,7 +7,7 @@ import ./samples { notes_of, pattern_of, pitched, SmallMelody, SmallNote, SmallP
 // match.
 fn kept_notes(mode: Mode, tolerance: Tolerance, phrase: [Note], notes: [Note]) -> List<Int> {
   kept = closest_match(Matcher(pattern_of(mode, tolerance, phrase)), notes) else return []
-  kept.map(pair => Int(pair.melody))
+  kept.map(link => Int(link.melody))
 }
 
 test "a phrase is found in another key, at another tempo or with other leaps" {

@@ -59,8 +59,8 @@ pub fn matches(results: Results, first: Size, count: Size) -> Text {
 // A step shows the phrase's note only by its position, so it's the same in every key and tempo.
 fn step_text(step: Step, melody: [Note]) -> Text {
   match step {
-    :same(pair) => "{pair.phrase + 1}={note_text(melody[pair.melody])}"
-    :changed(pair) => "{pair.phrase + 1}~{note_text(melody[pair.melody])}"
+    :same(link) => "{link.phrase + 1}={note_text(melody[link.melody])}"
+    :changed(link) => "{link.phrase + 1}~{note_text(melody[link.melody])}"
     :missing(at) => "{at + 1}-"
     :extra(at) => "+{note_text(melody[at])}"
   }

@@ -1,34 +1,34 @@
-// Why the search is right. The grid has a pair at some cost exactly if a match can start there, or
-// get there from another pair in the grid.
+// Why the search is right. The grid has a link at some cost exactly if a match can start there, or
+// get there from another link in the grid.
 part of matching
 
-spec fn can_reach(pattern: Pattern, notes: [Note], grid: [NoteSets], to: Pair, cost: Int) -> Bool {
-  to.phrase <= cost or any from: Pair { leads_to(pattern, notes, grid, from, to, cost) }
+spec fn can_reach(pattern: Pattern, notes: [Note], grid: [NoteSets], to: Link, cost: Int) -> Bool {
+  to.phrase <= cost or any from: Link { leads_to(pattern, notes, grid, from, to, cost) }
 }
 
 spec fn leads_to(
   pattern: Pattern,
   notes: [Note],
   grid: [NoteSets],
-  from: Pair,
-  to: Pair,
+  from: Link,
+  to: Link,
   cost: Int,
 ) -> Bool {
   can_follow(pattern, notes, from, to) and is_in(grid, from, cost - altered_between(from, to))
 }
 
-spec fn is_in(grid: [NoteSets], pair: Pair, cost: Int) -> Bool {
-  pair.melody < grid.size
+spec fn is_in(grid: [NoteSets], link: Link, cost: Int) -> Bool {
+  link.melody < grid.size
     and 0 <= cost <= max_tolerance
-    and has_bit(grid[pair.melody][cost], pair.phrase)
+    and has_bit(grid[link.melody][cost], link.phrase)
 }
 
 // The grid is right as far as it goes.
 spec fn is_exact(pattern: Pattern, notes: [Note], grid: [NoteSets]) -> Bool {
-  grid.size <= notes.size and every pair: Pair {
+  grid.size <= notes.size and every link: Link {
     every cost in 0..pattern.tolerance + 1 {
-      if pair.phrase < pattern.motions.size and pair.melody < grid.size {
-        is_in(grid, pair, cost) == can_reach(pattern, notes, grid, pair, cost)
+      if link.phrase < pattern.motions.size and link.melody < grid.size {
+        is_in(grid, link, cost) == can_reach(pattern, notes, grid, link, cost)
       }
     }
   }
@@ -38,12 +38,12 @@ spec fn is_filled(pattern: Pattern, notes: [Note], grid: [NoteSets]) -> Bool {
   grid.size == notes.size and is_exact(pattern, notes, grid)
 }
 
-// Whether the grid has this as the last kept pair of a match that alters `total` notes.
+// Whether the grid has this as the last kept link of a match that alters `total` notes.
 spec fn is_ending(
   pattern: Pattern,
   notes: [Note],
   grid: [NoteSets],
-  last: Pair,
+  last: Link,
   total: Int,
 ) -> Bool {
   is_inside(pattern, notes, last)
@@ -56,7 +56,7 @@ spec fn endings_cost_at_least(
   grid: [NoteSets],
   total: Int,
 ) -> Bool {
-  every last: Pair {
+  every last: Link {
     every less in 0..total { not is_ending(pattern, notes, grid, last, less) }
   }
 }
@@ -67,7 +67,7 @@ proof fn no_match_beats_the_endings(pattern: Pattern, notes: [Note], grid: [Note
 
   claim needs_at_least(pattern, notes, total)
 
-  prove every kept: List<Pair> {
+  prove every kept: List<Link> {
     if is_match(pattern, notes, kept) { altered_count(pattern.size(), kept) >= total }
   } by {
     follow_the_match(pattern, notes, grid, total, kept, kept[0].phrase)
@@ -79,7 +79,7 @@ proof fn follow_the_match(
   notes: [Note],
   grid: [NoteSets],
   total: Int,
-  kept: [Pair],
+  kept: [Link],
   cost: Int,
 ) {
   require is_filled(pattern, notes, grid)
@@ -132,7 +132,7 @@ spec fn has_followers(
   }
 }
 
-proof fn bits_follow_the_pairs(
+proof fn bits_follow_the_links(
   pattern: Pattern,
   notes: [Note],
   grid: [NoteSets],
@@ -149,8 +149,8 @@ proof fn bits_follow_the_pairs(
     every row in 0..pattern.motions.size {
       every phrase_gap in 0..pattern.tolerance + 1 {
         if follows(grid[earlier], arrivals, phrase_gap, gap, row, cost) {
-          from = Pair { phrase: row - phrase_gap - 1, melody: earlier }
-          leads_to(pattern, notes, grid, from, Pair { phrase: row, melody: grid.size }, cost)
+          from = Link { phrase: row - phrase_gap - 1, melody: earlier }
+          leads_to(pattern, notes, grid, from, Link { phrase: row, melody: grid.size }, cost)
         }
       }
     }
