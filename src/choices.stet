@@ -77,7 +77,9 @@ fn Session.exclude(edit self, take wider: Exclusions) {
   claim if fails {
     identical(self, old self)
   } else {
-    identical(@exclusions, wider) and @has_all_but_exclusions_of(old self) and @controls is none
+    identical(@exclusions, wider)
+      and @has_position_examples_and_pins_of(old self)
+      and @controls is none
   }
 
   ruled_out = wider.tunes()
@@ -177,7 +179,7 @@ fn Session.melodies_named(self, names: [Name]) -> List<Frozen<Melody>> {
 // and the other choices are as they were.
 
 pub spec fn Session.is_after_veto(self, was: Session, names: [Name]) -> Bool {
-  @has_all_but_exclusions_of(was)
+  @has_position_examples_and_pins_of(was)
     and identical(@exclusions.avoided, was.exclusions.avoided)
     and every name: Name {
       @exclusions.vetoes.has(name) == (was.exclusions.vetoes.has(name) or names.has(name))
@@ -185,7 +187,7 @@ pub spec fn Session.is_after_veto(self, was: Session, names: [Name]) -> Bool {
 }
 
 pub spec fn Session.is_after_unveto(self, was: Session, unvetoed: Name) -> Bool {
-  @has_all_but_exclusions_of(was)
+  @has_position_examples_and_pins_of(was)
     and identical(@exclusions.avoided, was.exclusions.avoided)
     and every name: Name {
       @exclusions.vetoes.has(name) == (was.exclusions.vetoes.has(name) and name != unvetoed)
@@ -213,12 +215,12 @@ pub spec fn Session.avoids(self, set: Name, melodies: [Frozen<Melody>]) -> Bool 
   @exclusions.avoided.get(set) is some(members) and members.map(member => member.melody) == melodies
 }
 
-spec fn Session.has_all_but_exclusions_of(self, was: Session) -> Bool {
+spec fn Session.has_position_examples_and_pins_of(self, was: Session) -> Bool {
   @position == was.position and @examples == was.examples and identical(@pins, was.pins)
 }
 
 spec fn Session.differs_only_in_avoiding(self, was: Session, set: Name) -> Bool {
-  @has_all_but_exclusions_of(was)
+  @has_position_examples_and_pins_of(was)
     and identical(@exclusions.vetoes, was.exclusions.vetoes)
     and every other: Name {
       other == set or @exclusions.avoided.get(other) == was.exclusions.avoided.get(other)

@@ -31,7 +31,7 @@ pub Corpus is store.Tables
 
 pub fn Corpus.new() -> Corpus { Corpus {} }
 
-// Loading the same melody again changes nothing, so a client can safely retry.
+// Loading the same melody again changes nothing, so a client can safely repeat a LOAD.
 pub fn Corpus.load(edit self, melody: Melody) {
   spec was = old self
   spec latest = old @version
@@ -44,6 +44,7 @@ pub fn Corpus.load(edit self, melody: Melody) {
     }
   }
 
+  // This gives the quotas as numbers, so that it checks the code's constants too.
   claim if was.is_valid() {
     if was.has_name(latest, melody.name) {
       succeeds == was.has(latest, melody)

@@ -105,6 +105,8 @@ fn Session.inherit_controls(edit self, earlier: Session) {
   }
 
   chosen = earlier.controls else return
+
+  // This only saves time. Fewer examples would get fewer controls, which can't be the same ones.
   if @examples.size < earlier.examples.size { return }
 
   again = @with_controls(chosen.likeness) catch _ { return }  // There are too few candidates now.

@@ -33,14 +33,12 @@ pub type Session {
 }
   claim @results.pattern == Pattern(@query)
   claim @position <= @results.hits.size
-  claim @examples.size <= max_examples
   claim every example in @examples { @results.hits.has(example) }
   claim @examples == @results.hits.filter(hit => has_name(@examples, hit.melody.name))
   claim every example in @examples {
     is_distance(@results.pattern, example.melody.notes, example.distance)
   }
   claim every example in @examples { not @exclusions.rule_out(example.melody.notes) }
-  claim @exclusions.vetoes.size <= 500 and @exclusions.avoided.size <= 50
   claim every name, vetoed in @exclusions.vetoes {
     vetoed.melody.name == name and @results.has_searched(vetoed.melody.value)
   }
@@ -61,6 +59,10 @@ pub type Session {
         lacks_phrase(@results.pattern, control.notes) and not @exclusions.rule_out(control.notes)
       }
   }
+  // Claims give README.md's limits as numbers, so that a slip in one of the code's constants fails
+  // a proof.
+  claim @examples.size <= 256
+  claim @exclusions.vetoes.size <= 500 and @exclusions.avoided.size <= 50
   claim every method { @has_search_of(old self) }
 
 // ## What the claims mean
@@ -154,6 +156,8 @@ pub fn Session.advance(edit self, count: Size) {
 pub fn Session.select(edit self, names: [Name]) {
   claim if fails { identical(self, old self) } else { @is_after_select(old self, names) }
   claim (fails :not_a_match) == any name in names { not has_name(@results.hits, name) }
+
+  // This says 256 and not `max_examples`, so that it checks that constant too.
   claim if fails {
     fails :not_a_match
       or (any hit in @results.hits {

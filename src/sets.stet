@@ -32,10 +32,12 @@ pub Sets is store.Tables
 
 pub fn Sets.new() -> Sets { Sets {} }
 
-// Committing the same set again changes nothing, so a client can safely retry.
+// Committing the same set again changes nothing, so a client can safely repeat a COMMIT.
 pub fn Sets.commit(edit self, name: Name, set: StimulusSet) {
   claim if succeeds { @saved(name) == set } else { identical(self, old self) }
   claim every other: Name { other == name or @saved(other) == (old self).saved(other) }
+
+  // This says 10_000 and not `max_sets`, so that it checks that constant too.
   claim succeeds
     == if (old self).saved(name) is some(existing) {
       existing == set

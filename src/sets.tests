@@ -27,7 +27,7 @@ test "the store's rule lets a set be added, but not replaced or removed" {
   expect not after.keeps_history(before)
 }
 
-test "once there are too many sets, only a retry succeeds" {
+test "once there are too many sets, only repeating a commit succeeds" {
   var sets = Sets()
   for i in 0..max_sets { sets.commit("set-{i}", set_at(1)) }
   expect sets.commit("another", set_at(1)) fails :full
