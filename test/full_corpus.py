@@ -2,12 +2,11 @@
 """Fills the corpus, commits the largest set from it, and checks that the set survives a kill."""
 import random
 import sys
-from concurrent.futures import ThreadPoolExecutor
 
 sys.dont_write_bytecode = True
-from harness import Client, server
+from harness import Client, load_all, server
 
-MELODIES, LOADERS, EXAMPLES = 100_000, 32, 256
+MELODIES, EXAMPLES = 100_000, 256
 PHRASE = [0, 7, 3, 14, 6, 17, 9, 20, 10, 23]
 rng = random.Random(1)
 
@@ -32,16 +31,8 @@ for name in examples:
     tunes[name] = walk(rng.randint(15, 60)) + [key + step for step in PHRASE]
 loads = [f"LOAD {name} {notes(pitches)}" for name, pitches in tunes.items()]
 
-
-def load(port, requests):
-    client = Client(port)
-    for request in requests:
-        client.expect(request, "OK")
-
-
 with server("data") as (process, port):
-    with ThreadPoolExecutor(LOADERS) as pool:
-        list(pool.map(lambda i: load(port, loads[i::LOADERS]), range(LOADERS)))
+    load_all(port, loads)
 
     ann = Client(port)
     ann.expect("LOAD one-too-many 60:1", "ERR full")

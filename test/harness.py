@@ -3,6 +3,10 @@ import contextlib
 import os
 import socket
 import subprocess
+import time
+from concurrent.futures import ThreadPoolExecutor
+
+LOADERS = 32
 
 
 @contextlib.contextmanager
@@ -44,3 +48,32 @@ class Client:
         *lines, last = self.ask(request)
         assert last.startswith(ending), f"{request[:60]} gave {last[:200]}"
         return lines
+
+
+class TimedClient(Client):
+    """Checks that `ask` and `expect` take under `max_seconds`, and records each command's longest."""
+
+    def __init__(self, port, max_seconds):
+        super().__init__(port)
+        self.max_seconds = max_seconds
+        self.slowest = {}
+
+    def ask(self, request):
+        began = time.monotonic()
+        lines = super().ask(request)
+        command, seconds = request.split()[0], time.monotonic() - began
+        assert seconds < self.max_seconds, f"{request[:30]} took {seconds:.0f} s"
+        self.slowest[command] = max(seconds, self.slowest.get(command, 0))
+        return lines
+
+
+def load_all(port, loads):
+    """Sends the LOADs in no fixed order, on many connections, so that they share the disk's syncs."""
+
+    def send_share(i):
+        client = Client(port)
+        for request in loads[i::LOADERS]:
+            client.expect(request, "OK")
+
+    with ThreadPoolExecutor(LOADERS) as pool:
+        list(pool.map(send_share, range(LOADERS)))

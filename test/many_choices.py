@@ -3,47 +3,27 @@
 one of the longest melodies, which all the avoided sets share. RETRY has to carry them all over.
 """
 import sys
-import time
-from concurrent.futures import ThreadPoolExecutor
 
 sys.dont_write_bytecode = True
-from harness import Client, server
+from harness import Client, TimedClient, load_all, server
 
-EXAMPLES, SETS, VETOES, LOADERS = 256, 50, 500, 32
+EXAMPLES, SETS, VETOES = 256, 50, 500
 MAX_SECONDS = 10  # Each takes well under one, but the scripts run side by side.
 SEARCH = "SEARCH interval 0 60:1 61:1 62:1"
-slowest = {}
 
 
 def names(prefix, count):
     return [f"{prefix}-{i}-".ljust(128, "x") for i in range(count)]
 
 
-def load(port, matches, others, length):
+def load_tunes(port, matches, others, length):
     """The tunes differ only in their last duration, which is their number."""
     lines = [
         f"LOAD {name} {opening}" + " 0:1" * (length - 4) + f" 0:{number + 1}"
         for opening, numbered in [("0:1 1:1 2:1", matches), ("0:1 2:1 0:1", others)]
         for number, name in numbered
     ]
-
-    def send_share(i):
-        client = Client(port)
-        for line in lines[i::LOADERS]:
-            client.expect(line, "OK")
-
-    with ThreadPoolExecutor(LOADERS) as pool:
-        list(pool.map(send_share, range(LOADERS)))
-
-
-class TimedClient(Client):
-    def ask(self, request):
-        began = time.monotonic()
-        lines = super().ask(request)
-        command, seconds = request.split()[0], time.monotonic() - began
-        assert seconds < MAX_SECONDS, f"{command} took {seconds:.0f} s"
-        slowest[command] = max(seconds, slowest.get(command, 0))
-        return lines
+    load_all(port, lines)
 
 
 def controls_of(pairs):
@@ -57,8 +37,8 @@ def most_melodies():
     examples, vetoes, pins = matches[heard:], others[heard:][:VETOES], others[-EXAMPLES:]
 
     with server("most") as (process, port):
-        load(port, enumerate(matches), enumerate(others[:heard]), 50)
-        ann = TimedClient(port)
+        load_tunes(port, enumerate(matches), enumerate(others[:heard]), 50)
+        ann = TimedClient(port, MAX_SECONDS)
         ann.expect(SEARCH, "OK session=1")
         for i, name in enumerate(sets):
             batch = matches[i * EXAMPLES:][:EXAMPLES]
@@ -69,7 +49,7 @@ def most_melodies():
                 ann.expect(f"DROP 1 {example}", "OK")
             ann.expect(f"AVOID 1 {name}", f"OK avoided={i + 1}")
 
-        load(port, [], list(enumerate(others))[heard:], 50)
+        load_tunes(port, [], list(enumerate(others))[heard:], 50)
         ann.expect(SEARCH, "OK session=2 version=100000")
         ann.expect(f"SELECT 2 {' '.join(examples)}", "OK examples=256")
         ann.expect(f"VETO 2 {' '.join(vetoes)}", "OK vetoes=500")
@@ -105,13 +85,14 @@ def most_melodies():
             + ["PIN {1} {2}".format(*line.split()) for line in pairs]
             + pairs
         )
+    return ann.slowest
 
 
 def longest_melodies():
     matches, others = names("match", 250), names("other", 250)
     with server("longest") as (process, port):
-        load(port, enumerate(matches), enumerate(others), 10_000)
-        ann = TimedClient(port)
+        load_tunes(port, enumerate(matches), enumerate(others), 10_000)
+        ann = TimedClient(port, MAX_SECONDS)
         ann.expect(SEARCH, "OK session=1 version=500 matches=250")
         ann.expect(f"SELECT 1 {' '.join(matches[1:])}", "OK examples=249")
         for example, control in zip(matches[1:], others[1:]):
@@ -133,9 +114,9 @@ def longest_melodies():
         ann.expect("RETRY 2 0", f"OK session=4 {counts} examples=1 pins=0 pairs=1")
         ann.expect("UNAVOID 2 set-0", "OK avoided=49")
         ann.expect(f"UNVETO 2 {others[1]}", "OK vetoes=497")
+    return ann.slowest
 
 
 for scenario in most_melodies, longest_melodies:
-    slowest.clear()
-    scenario()
+    slowest = scenario()
     print(scenario.__name__, *(f"{command} {seconds:.2f} s" for command, seconds in slowest.items()))

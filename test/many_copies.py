@@ -3,13 +3,11 @@
 The rest differ from each other only in their last duration, so every note has to be compared.
 """
 import sys
-import time
-from concurrent.futures import ThreadPoolExecutor
 
 sys.dont_write_bytecode = True
-from harness import Client, server
+from harness import TimedClient, load_all, server
 
-MELODIES, COPIES, EXAMPLES, LOADERS = 100_000, 50_000, 256, 32
+MELODIES, COPIES, EXAMPLES = 100_000, 50_000, 256
 MAX_SECONDS = 10  # It takes well under one, but the scripts run side by side.
 
 
@@ -24,35 +22,19 @@ loads = [load_line(name, [0, 1, 2, 12]) for name in examples]
 loads += [load_line(f"copy-{i}", [0, 12], key=i % 100, tempo=1 + i) for i in range(COPIES)]
 loads += [load_line(f"wider-{i}", [0, 13], last_ticks=i) for i in range(1, MELODIES - len(loads))]
 
-
-def load(port, requests):
-    client = Client(port)
-    for request in requests:
-        client.expect(request, "OK")
-
-
-def ask_in_time(client, request):
-    began = time.monotonic()
-    lines = client.ask(request)
-    seconds = time.monotonic() - began
-    assert seconds < MAX_SECONDS, f"{request} took {seconds:.0f} s"
-    return lines
-
-
 with server("data") as (process, port):
-    load(port, [load_line("original", [0, 12], key=60, tempo=7)])
-    with ThreadPoolExecutor(LOADERS) as pool:
-        list(pool.map(lambda i: load(port, loads[i::LOADERS]), range(LOADERS)))
+    load_all(port, [load_line("original", [0, 12], key=60, tempo=7)])
+    load_all(port, loads)
 
-    ann = Client(port)
+    ann = TimedClient(port, MAX_SECONDS)
     ann.expect("SEARCH interval 0 60:1 61:1 62:1", "OK session=1 version=100000 matches=256")
     ann.expect(f"SELECT 1 {' '.join(examples)}", "OK examples=256")
 
-    [refusal] = ask_in_time(ann, "CONTROLS 1 0 0")
+    [refusal] = ann.ask("CONTROLS 1 0 0")
     assert refusal.startswith("ERR no_controls"), refusal
     assert len(set(refusal.split()) & set(examples)) == EXAMPLES - 1, refusal
 
-    *pairs, last = ask_in_time(ann, "CONTROLS 1 100 127")
+    *pairs, last = ann.ask("CONTROLS 1 100 127")
     assert last == "OK pairs=256", last
     controls = {line.split()[2] for line in pairs}
     assert len(controls) == EXAMPLES

@@ -3,22 +3,15 @@
 import random
 import sys
 import time
-from concurrent.futures import ThreadPoolExecutor
 
 sys.dont_write_bytecode = True
-from harness import Client, server
+from harness import Client, load_all, server
 
-MELODIES, LOADERS = 100_000, 32
+MELODIES = 100_000
 SEARCH = "SEARCH contour 1 60:1 62:1 64:1 60:1"
 NOTES = [f"{pitch}:{ticks}" for pitch in range(55, 71) for ticks in range(1, 5)]
 rng = random.Random(1)
 loads = [f"LOAD m{i} {' '.join(rng.choices(NOTES, k=50))}" for i in range(MELODIES)]
-
-
-def load(port, requests):
-    client = Client(port)
-    for request in requests:
-        client.expect(request, "OK")
 
 
 def connect_with_sessions(port):
@@ -77,8 +70,8 @@ def check_script_that_runs_out(clients):
     assert False, "the memory never ran out"
 
 
-with server("data") as (process, port), ThreadPoolExecutor(LOADERS) as pool:
-    list(pool.map(lambda i: load(port, loads[i::LOADERS]), range(LOADERS)))
+with server("data") as (process, port):
+    load_all(port, loads)
 
 with server("data", STET_MEMORY="256M") as (process, port):
     busy = [connect_with_sessions(port) for _ in range(4)]

@@ -9,7 +9,7 @@ import time
 from concurrent.futures import ThreadPoolExecutor
 
 sys.dont_write_bytecode = True
-from harness import Client, server
+from harness import Client, TimedClient, server
 
 MELODIES, MAX_SECONDS = 500, 30
 rng = random.Random(1)
@@ -21,25 +21,16 @@ TUNES = {
     "noise": [f"{rng.randint(0, 127)}:{rng.randint(1, 1_000_000)}" for _ in range(50)] * 200,
 }
 
-
-def expect_in_time(client, request, ending):
-    began = time.monotonic()
-    lines = client.expect(request, ending)
-    seconds = time.monotonic() - began
-    assert seconds < MAX_SECONDS, f"{request[:30]} took {seconds:.0f} s"
-    return lines
-
-
 for name, notes in TUNES.items():
     with server(name) as (process, port), ThreadPoolExecutor(1) as pool:
-        ann, bo = Client(port), Client(port)
+        ann, bo = TimedClient(port, MAX_SECONDS), Client(port)
         for i in range(MELODIES):
             ann.expect(f"LOAD {name}-{i} {' '.join(notes)}", "OK")
 
         for session, mode in enumerate(["interval", "contour", "rhythm"], 1):
             search = f"SEARCH {mode} 8 {' '.join(notes[-64:])}"
             found = f"OK session={session} version={MELODIES} matches={MELODIES}"
-            searching = pool.submit(expect_in_time, ann, search, found)
+            searching = pool.submit(ann.expect, search, found)
             time.sleep(0.05)
             bo.expect("CORPUS", f"OK version={MELODIES} melodies={MELODIES}")
             quick = f"SEARCH @1 {mode} 0 {notes[0]} {notes[1]}"
@@ -47,10 +38,10 @@ for name, notes in TUNES.items():
             assert not searching.done(), "another client was held up"
             searching.result()
 
-        assert len(expect_in_time(ann, "NEXT 2 1000", "OK remaining=0")) == MELODIES
+        assert len(ann.expect("NEXT 2 1000", "OK remaining=0")) == MELODIES
 
         found = f"OK session=4 version={MELODIES} matches={MELODIES}"
-        retrying = pool.submit(expect_in_time, ann, "RETRY 2 8", found)
+        retrying = pool.submit(ann.expect, "RETRY 2 8", found)
         time.sleep(0.05)
         bo.expect("CORPUS", f"OK version={MELODIES} melodies={MELODIES}")
         assert not retrying.done(), "another client was held up"
