@@ -9,27 +9,24 @@ data Shape { length: SmallLength, range: SmallRange }
 type FewShapes = List<Shape> where it.size <= 4
 type SomeShapes = List<Shape> where it.size <= 7
 
-// Makes a different tune of each length and range, named by `prefix` and its position.
-fn tunes(prefix: Str, shapes: [(Int, Int)]) -> List<Frozen<Melody>> {
-  List.filled_by(shapes.size, i => {
-    (length, range) = shapes[i]
-    var pitches: List<Pitch> = List.filled(length, 0)
-    pitches[1] = range
-    Frozen.of(numbered_tune("{prefix}{i}", pitches, i))
-  })
+// Makes a melody that's named by `prefix` and `number`. Each number gives a different tune.
+fn tune(prefix: Str, number: Size, length: Size, range: Pitch) -> Frozen<Melody> {
+  var pitches: List<Pitch> = List.filled(length, 0)
+  pitches[1] = range
+  Frozen.of(numbered_tune("{prefix}{number}", pitches, number))
+}
+
+fn tunes(prefix: Str, shapes: [Shape]) -> List<Frozen<Melody>> {
+  List.filled_by(shapes.size, i => tune(prefix, i, shapes[i].length, shapes[i].range))
 }
 
 fn chosen(
-  examples: [(Int, Int)],
-  candidates: [(Int, Int)],
+  examples: [Frozen<Melody>],
+  candidates: [Frozen<Melody>],
   percent: Percent,
   semitones: Semitones,
 ) -> Text {
   likeness = Likeness { length_percent: percent, range_semitones: semitones }
-  outcome(tunes("e", examples), tunes("c", candidates), likeness)
-}
-
-fn outcome(examples: [Frozen<Melody>], candidates: [Frozen<Melody>], likeness: Likeness) -> Text {
   controls = choose(examples, candidates, likeness) catch e {
     return "none for {e.examples.join(" ")}"
   }
@@ -38,24 +35,26 @@ fn outcome(examples: [Frozen<Melody>], candidates: [Frozen<Melody>], likeness: L
 }
 
 test "the limits are inclusive, and a percentage is of the example's length" {
-  for shape in [(18, 12), (22, 12), (20, 10), (20, 14)] {
-    expect chosen([(20, 12)], [shape], 10, 2) == "c0"
+  for (length, range) in [(18, 12), (22, 12), (20, 10), (20, 14)] {
+    expect chosen([tune("e", 0, 20, 12)], [tune("c", 0, length, range)], 10, 2) == "c0"
   }
 
-  for shape in [(17, 12), (23, 12), (20, 9), (20, 15)] {
-    expect chosen([(20, 12)], [shape], 10, 2) == "none for e0"
+  for (length, range) in [(17, 12), (23, 12), (20, 9), (20, 15)] {
+    expect chosen([tune("e", 0, 20, 12)], [tune("c", 0, length, range)], 10, 2) == "none for e0"
   }
 
-  expect chosen([(18, 12)], [(20, 12)], 10, 2) == "none for e0"
+  expect chosen([tune("e", 0, 18, 12)], [tune("c", 0, 20, 12)], 10, 2) == "none for e0"
 }
 
 test "an example gives up its nearest candidate if another needs it" {
-  expect chosen([(10, 5), (10, 4)], [(10, 5), (10, 6)], 0, 1) == "c1 c0"
+  examples = [tune("e", 0, 10, 5), tune("e", 1, 10, 4)]
+  expect chosen(examples, [tune("c", 0, 10, 5), tune("c", 1, 10, 6)], 0, 1) == "c1 c0"
 }
 
 test "two examples can't share the only candidate" {
-  expect chosen([(10, 5), (10, 4)], [(10, 4)], 0, 1) == "none for e0"
-  expect chosen([(10, 5)], [], 100, 127) == "none for e0"
+  examples = [tune("e", 0, 10, 5), tune("e", 1, 10, 4)]
+  expect chosen(examples, [tune("c", 0, 10, 4)], 0, 1) == "none for e0"
+  expect chosen(examples[..1], [], 100, 127) == "none for e0"
 }
 
 // Tries every way of giving the examples different candidates.
@@ -79,8 +78,8 @@ test "controls are found whenever they exist, with the smallest total gap" (
   percent: Percent,
   semitones: SmallRange,
 ) {
-  wanted = tunes("e", examples.map(it => (Int(it.length), Int(it.range))))
-  offered = tunes("c", candidates.map(it => (Int(it.length), Int(it.range))))
+  wanted = tunes("e", examples)
+  offered = tunes("c", candidates)
   best = least_total(examples, candidates, percent, semitones)
   controls = choose(wanted, offered, Likeness {
     length_percent: percent,
@@ -115,12 +114,7 @@ test "a refusal names the fewest examples that have to be dropped" (
   candidates: FewShapes,
   semitones: SmallRange,
 ) {
-  reply = chosen(
-    examples.map(it => (Int(it.length), Int(it.range))),
-    candidates.map(it => (Int(it.length), Int(it.range))),
-    50,
-    semitones,
-  )
+  reply = chosen(tunes("e", examples), tunes("c", candidates), 50, semitones)
   var rest = List<Shape>()
   for i, example in examples {
     if not reply.words().has("e{i}") { rest.push(example) }
@@ -138,8 +132,8 @@ test "around any pins, the rest are the nearest overall, or the fewest of them a
   semitones: SmallRange,
 ) {
   if examples.is_empty() or candidates.is_empty() { return }
-  wanted = tunes("e", examples.map(it => (Int(it.length), Int(it.range))))
-  offered = tunes("c", candidates.map(it => (Int(it.length), Int(it.range))))
+  wanted = tunes("e", examples)
+  offered = tunes("c", candidates)
   var pins = Pins(), picked = Set<Int>(), unlike = Set<Name>()
   for (one, other) in picks.first_items(3) {
     (i, j) = (one % examples.size, other % candidates.size)
@@ -193,7 +187,7 @@ test "later copies change nothing, in any key or tempo and however many there ar
   semitones: SmallRange,
 ) {
   if candidates.is_empty() { return }
-  originals = tunes("c", candidates.map(it => (Int(it.length), Int(it.range))))
+  originals = tunes("c", candidates)
   var all = List<Frozen<Melody>>(), firsts = List<Frozen<Melody>>(), loaded = Set<Int>()
   for i, load in loads {
     number = load.tune % originals.size
@@ -207,7 +201,6 @@ test "later copies change nothing, in any key or tempo and however many there ar
     if loaded.add(number) { firsts.push(melody) }
   }
 
-  wanted = tunes("e", examples.map(it => (Int(it.length), Int(it.range))))
-  likeness = Likeness { length_percent: percent, range_semitones: semitones }
-  expect outcome(wanted, all, likeness) == outcome(wanted, firsts, likeness)
+  wanted = tunes("e", examples)
+  expect chosen(wanted, all, percent, semitones) == chosen(wanted, firsts, percent, semitones)
 }
