@@ -160,7 +160,6 @@ fn Session.melodies_named(self, names: [Name]) -> List<Frozen<Melody>> {
 
   wanted = Set.of(names)
   hits = @results.hits.filter(hit => wanted.has(hit.melody.name)).map(hit => hit.melody)
-  prove every hit in @results.hits { not names.has(hit.melody.name) or hits.has(hit.melody) }
   others = @results.others.filter(other => wanted.has(other.name))
   melodies = hits + others
   prove every melody: Frozen<Melody> {

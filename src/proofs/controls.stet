@@ -34,6 +34,8 @@ proof fn firsts_can_stand_in(
   claim not has_no_controls(examples, firsts, likeness)
 
   spec swapped = controls.map(control => copy_among(firsts, control))
+
+  // Each control has a stand-in, which is its first copy.
   prove every i, control in controls {
     firsts.has(swapped[i]) and are_copies(swapped[i].notes, control.notes)
   }
@@ -84,6 +86,7 @@ proof fn copies_have_one_profile(one: Melody, other: Melody) {
 
   claim profile_of(one) == profile_of(other)
 
+  // Every pitch moves by the same amount, so the lowest and the highest stay as far apart.
   spec shift = other.notes[0].pitch - one.notes[0].pitch
   prove every i, note in one.notes { other.notes[i].pitch == note.pitch + shift }
 }
